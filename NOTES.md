@@ -1,0 +1,16 @@
+# Notes
+
+## Open questions about the spec
+- **How wide is a boat?** The spec gives only drafts, so a boat is one cell wide. It moves between cells that share a side, and never squeezes between two corners.
+- **Does a boat need water to spare?** It passes where the depth equals its draft. A caller who wants clearance under the keel adds it to the draft.
+- **May a surveyed cell decode as unknown?** Yes. The exact outline of a survey may not fit in the budget, and unknown never suggests water.
+- **What if the budget can't reopen a passage?** The spec puts blocking patches first with no exception, so what's left still goes to that passage's route, and the rest of the chart stays coarse or blank. To spend it elsewhere, encode again without that boat.
+- **Who is told of a lost passage?** The caller of `encode`. The file holds only depths, so that names take none of its budget.
+
+## Rules that must always hold
+1. The chart never shows more water than was sounded.
+2. A place that nobody surveyed is never given a depth.
+3. The file is never larger than its budget.
+4. If my boat could get through on the survey and can't on the chart, it's named as lost. No other boat is.
+5. Nothing is spent on cosmetic detail while a passage is still lost, and later detail never closes one.
+6. A file that was damaged on the way is refused, and no file can crash the program that reads it.
