@@ -1,0 +1,27 @@
+import ./samples { Sample, can_pass, corner_to_corner, drawn }
+
+fn depth_across(map: Str) -> Int {
+  grid = drawn(map)
+  controlling_depth(grid, corner_to_corner(grid))
+}
+
+test depth_across {
+  "5"                   => 500
+  "939"                 => 300
+  "199"                 => 100  // The ends count too.
+  "991"                 => 100
+  "909"                 => 0
+  "9.9"                 => 0
+  ".99"                 => 0
+  "90\n09"              => 0  // A boat can't squeeze between corners.
+  "009\n900"            => 0
+  "909\n909"            => 0    // Nor wrap around the edge.
+  "92999\n92929\n94929" => 400  // The long way round is deeper.
+}
+
+test "the controlling draft gets through, and nothing deeper does" (sample: Sample) {
+  grid = sample.survey()
+  depth = controlling_depth(grid, sample.channel())
+  expect depth == 0 or can_pass(grid, sample.channel(), depth)
+  expect not can_pass(grid, sample.channel(), depth + 1)
+}
