@@ -1,0 +1,75 @@
+// The shallowest sounding in every aligned square of a survey, so that nobody scans a patch for it.
+
+import ./grid { Grid, unknown }
+import ./patch { Patch }
+
+// Each list holds the survey at half its size, at a quarter of it, and so on down to one cell.
+pub type Pyramid {
+  pub readonly survey: read Grid,
+  // Here a square is unknown if any of its cells is.
+  floors: List<Grid>,
+  // Here it's unknown only if all of them are.
+  shoals: List<Grid>,
+}
+
+pub fn Pyramid.new(survey: Grid) -> Pyramid {
+  Pyramid { survey, floors: shrunk(survey, (a, b) => min(a, b)), shoals: shrunk(survey, shallower) }
+}
+
+// Returns the depth that the whole of a square is sure to have, or `unknown` if it has a gap.
+// The square's side is two to the power `scale`, and it holds the cell at x and y.
+pub fn Pyramid.floor(self, scale: Int, x: Int, y: Int) -> i16 {
+  if scale == 0 {
+    stored_at(@survey, x, y)
+  } else {
+    stored_at(@floors[scale - 1], x >> scale, y >> scale)
+  }
+}
+
+// Returns the shallowest sounding in such a square, or `unknown` if it has none.
+pub fn Pyramid.shoal(self, scale: Int, x: Int, y: Int) -> i16 {
+  if scale == 0 {
+    stored_at(@survey, x, y)
+  } else {
+    stored_at(@shoals[scale - 1], x >> scale, y >> scale)
+  }
+}
+
+pub fn Pyramid.floor_of(self, patch: Patch) -> i16 { @floor(patch.scale(), patch.x, patch.y) }
+
+pub fn Pyramid.shoal_of(self, patch: Patch) -> i16 { @shoal(patch.scale(), patch.x, patch.y) }
+
+// Returns the shallower of two values, passing over one that's unknown. Subtracting 1 wraps
+// `unknown` round to the top of the range.
+pub fn shallower(a: i16, b: i16) -> i16 { min(a -% 1, b -% 1) +% 1 }
+
+fn stored_at(grid: Grid, x: Int, y: Int) -> i16 { grid.cells[y * grid.width + x] }
+
+fn shrunk(survey: Grid, combine: fn(i16, i16) -> i16) -> List<Grid> {
+  var layers = List<Grid>()
+  for scale in 0..Patch.whole(survey).scale() {
+    layer = if scale == 0 { halved(survey, combine) } else { halved(layers[scale - 1], combine) }
+    layers.push(layer)
+  }
+
+  layers
+}
+
+// An odd last row or column is combined with itself.
+simd fn halved(grid: Grid, combine: fn(i16, i16) -> i16) -> Grid {
+  width = grid.width
+  var half = Grid.new((width + 1) / 2, (grid.height + 1) / 2)
+  var merged = List.filled(width + 1, unknown)
+  for y in 0..half.height {
+    upper = grid.cells[2 * y * width..][..width]
+    lower = grid.cells[min(2 * y + 1, grid.height - 1) * width..][..width]
+    for x in 0..width { merged[x] = combine(upper[x], lower[x]) }
+    merged[width] = merged[width - 1]
+
+    edit row = half.cells[y * half.width..(y + 1) * half.width]
+    pairs = merged[..2 * row.size]
+    for x in 0..row.size { row[x] = combine(pairs[2 * x], pairs[2 * x + 1]) }
+  }
+
+  half
+}
