@@ -1,0 +1,67 @@
+// The file that's sent:
+//
+//   1 byte    0xD1, which names this format
+//   bits      packed lowest first, and padded with zeros to a whole byte:
+//               the grid's width and height, each less 1, as codes of order 6 (codes.stet)
+//               the sloping patches (relief.stet)
+//   4 bytes   the CRC-32 of all that, lowest byte first. A flipped bit could otherwise add water
+
+import crc
+import cursor/low_bits { Reader, Writer }
+import ./codes { BadNumber, put_unsigned, read_unsigned, unsigned_size }
+import ./grid { Grid, Side }
+import ./patch { Patch }
+import ./relief { Node }
+
+const tag: u8 = 0xD1
+const side_order = 6
+const checksum_size = 4
+
+pub type DecodeError = wrong_format | damaged | too_many_cells(Int)
+
+DecodeError is Shown {
+  fn text(self) -> Text {
+    match self {
+      :wrong_format => "this isn't a file of soundings"
+      :damaged => "the file is damaged or incomplete"
+      :too_many_cells(count) => "the chart has {count} cells, which is more than max_cells"
+    }
+  }
+}
+
+// Returns how many bits a file takes, apart from its patches and its padding.
+pub fn frame_size(whole: Patch) -> Int {
+  sides = unsigned_size(whole.width - 1, side_order) + unsigned_size(whole.height - 1, side_order)
+  8 + sides + 8 * checksum_size
+}
+
+pub fn write(whole: Patch, nodes: [Node]) -> List<u8> {
+  var out = Writer.append_to([tag])
+  put_unsigned(edit out, whole.width - 1, side_order)
+  put_unsigned(edit out, whole.height - 1, side_order)
+  relief.write(edit out, nodes, whole)
+
+  var bytes = out.finish()
+  bytes.put_le32(crc.crc32(0, bytes))
+  bytes
+}
+
+pub fn read(bytes: [u8], max_cells: Int) -> Grid fails DecodeError {
+  if bytes.first() is some(first) and first != tag { fail :wrong_format }
+  end = bytes.size - checksum_size
+  if end < 1 or bytes.le32(end) != crc.crc32(0, bytes[..end]) { fail :damaged }
+
+  var input = low_bits.reader(bytes[1..end])
+  width = read_side(edit input) catch _ { fail :damaged }
+  height = read_side(edit input) catch _ { fail :damaged }
+  if width * height > max_cells { fail :too_many_cells(width * height) }
+
+  var chart = Grid.new(width, height)
+  relief.paint(edit input, edit chart) catch _ { fail :damaged }
+  if input.align() != 0 or input.remaining() > 0 { fail :damaged }
+  chart
+}
+
+fn read_side(edit input: Reader) -> Side {
+  Side.of(read_unsigned(edit input, side_order) + 1) else fail BadNumber {}
+}
