@@ -11,6 +11,7 @@ const max_level: i32 = 1 << 18
 pub type Fall = i32 where -max_fall <= it <= max_fall
 pub type Level = i32 where -max_level <= it <= max_level
 pub type Tilt = i32 where -max_fall / 2 <= it <= max_fall / 2
+pub type RowLevel = i32 where -2 * max_level <= it <= 2 * max_level
 
 // How much deeper a plane gets from left to right, and from top to bottom. Each is measured over
 // the patch's side rounded up to a power of two, so that a shift can stand for the division.
@@ -32,7 +33,7 @@ pub fn Slope.ramp(self, patch: Patch) -> List<Tilt> {
 }
 
 // Returns the depth of a row's middle cell.
-pub fn Plane.row_level(self, patch: Patch, y: Int) -> i32 {
+pub fn Plane.row_level(self, patch: Patch, y: Int) -> RowLevel {
   @level + tilt(@slope.down, y, patch.height)
 }
 

@@ -1,0 +1,71 @@
+// Measures how much water a chart hides in a patch, which decides where cosmetic detail goes.
+
+import ./grid { Grid, unknown }
+import ./patch { Patch, row_of }
+import ./plane { Plane, RowLevel, Tilt, deepened }
+
+// Hidden depth counts this many times more where some boat could have used it.
+const usable_weight = 8
+
+pub data Scale {
+  // A cell that the chart leaves unknown is scored as if it showed this depth, which is shallower
+  // than every sounding.
+  blank: i16,
+  shallowest_draft: i16,
+  deepest_draft: i16,
+}
+
+// The worth of the water that a patch hides: with nothing shown, as it is, and with a new plane.
+pub data Hidden { if_blank: Int = 0, now: Int = 0, with_plane: Int = 0 }
+
+pub simd fn Scale.measure(self, survey: Grid, chart: Grid, patch: Patch, plane: Plane) -> Hidden {
+  ramp = plane.slope.ramp(patch)
+  var total = Hidden {}
+  for y in 0..patch.height {
+    level = plane.row_level(patch, y)
+    soundings = row_of(survey, patch, y)
+    shown = row_of(chart, patch, y)
+
+    // A piece is short enough for its sums to fit in 32 bits, which doubles the vectors' speed.
+    for start in 0..soundings.size by 1024 {
+      end = min(start + 1024, soundings.size)
+      total.add(@measure_piece(soundings[start..end], shown[start..end], ramp[start..end], level))
+    }
+  }
+
+  total
+}
+
+inline fn Scale.measure_piece(
+  self,
+  soundings: [i16],
+  shown: [i16],
+  ramp: [Tilt],
+  level: RowLevel,
+) -> Hidden {
+  require soundings.size <= 1024, shown.size == soundings.size, ramp.size == soundings.size
+
+  var if_blank: i32 = 0, now: i32 = 0, with_plane: i32 = 0
+  for x, sounding in soundings {
+    if_blank += @hidden(sounding, unknown)
+    now += @hidden(sounding, shown[x])
+    with_plane += @hidden(sounding, deepened(shown[x], level + ramp[x]))
+  }
+
+  Hidden { if_blank, now, with_plane }
+}
+
+// Returns the worth of the water that one cell hides. It's 0 only if the cell is exact or
+// unsurveyed.
+pub inline fn Scale.hidden(self, sounding: i16, shown: i16) -> i32 {
+  depth = i32(max(shown, @blank))
+  lost = max(i32(sounding) - depth, 0)
+  usable = max(i32(min(sounding, @deepest_draft)) - depth, 0)
+  lost + if sounding >= @shallowest_draft { usable_weight * usable } else { 0 }
+}
+
+fn Hidden.add(edit self, more: Hidden) {
+  @if_blank += more.if_blank
+  @now += more.now
+  @with_plane += more.with_plane
+}
