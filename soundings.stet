@@ -2,14 +2,81 @@
 
 pub module
 
+import ./src/compress { compress, smallest_size }
+import ./src/file
 import ./src/grid
 import ./src/passage
 
 pub type Cell = grid.Cell
 pub type Channel = passage.Channel
+pub type DecodeError = file.DecodeError
 pub type Depth = grid.Depth
 pub type Grid = grid.Grid
 pub type Side = grid.Side
+
+// How deep a boat sits, in the unit of the depths.
+pub type Draft = Int where it > 0
+
+pub data Boat { name: Text, draft: Draft }
+
+// Each list of boats is in the order that they were given.
+pub data Encoded {
+  file: List<u8>,
+  // The boats that can get through on the survey, but not on the chart that the file holds.
+  lost: List<Boat>,
+  // The boats that can't get through even on the survey.
+  too_deep: List<Boat>,
+}
+
+// `budget_below` has the smallest budget that would do.
+pub type EncodeError = budget_below(Int) | end_outside_grid(Cell)
+
+EncodeError is Shown {
+  fn text(self) -> Text {
+    match self {
+      :budget_below(size) => "the budget is less than the {size} bytes that a blank chart takes"
+      :end_outside_grid(end) => "the channel's end at {end.x}, {end.y} is outside the grid"
+    }
+  }
+}
+
+// Compresses a survey into at most `budget` bytes.
+pub fn encode(survey: Grid, channel: Channel, boats: [Boat], budget: Int) -> Encoded
+    fails EncodeError {
+  for end in [channel.from, channel.to] {
+    if not survey.has(end.x, end.y) { fail :end_outside_grid(end) }
+  }
+
+  if budget < smallest_size(survey) { fail :budget_below(smallest_size(survey)) }
+
+  surveyed_depth = controlling_depth(survey, channel)
+  drafts = boats.filter(boat => boat.draft <= surveyed_depth).map(boat => i16(boat.draft)).sorted()
+  bytes = compress(survey, drafts, min(budget, 1 << 56))  // No list of bytes is longer.
+
+  // The promises are checked, and the report is made, on what the receiver will really see.
+  chart = decode(bytes, survey.width * survey.height) catch e {
+    panic("can't read its own file: {e}")
+  }
+
+  if bytes.size > budget { panic("the file is over its budget") }
+  if not chart.errs_shallow_of(survey) { panic("the file shows water that wasn't sounded") }
+
+  charted_depth = controlling_depth(chart, channel)
+  Encoded {
+    file: bytes,
+    lost: boats.filter(boat => charted_depth < boat.draft <= surveyed_depth),
+    too_deep: boats.filter(boat => boat.draft > surveyed_depth),
+  }
+}
+
+// This many cells take 512 MiB.
+pub const default_max_cells = 1 << 28
+
+// Returns the chart that a file holds. A few bytes can describe a huge chart, so one with more than
+// `max_cells` is refused before any memory is taken for it.
+pub fn decode(bytes: [u8], max_cells: Int = default_max_cells) -> Grid fails DecodeError {
+  file.read(bytes, max_cells)
+}
 
 // Returns the deepest draft that can get from one end of the channel to the other, or 0 if no boat
 // can. A boat moves between cells that share a side.

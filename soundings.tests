@@ -1,0 +1,88 @@
+import ./src/samples { Sample, can_pass, corner_to_corner, drawn }
+
+type Budget = Int where 8 <= it <= 400
+type SmallDraft = Int where 1 <= it <= 500
+type Drafts = List<SmallDraft> where it.size <= 4
+
+const plenty = Int.max_value()
+
+fn fleet(drafts: [Int]) -> List<Boat> { drafts.map(draft => Boat { name: "draws {draft}", draft }) }
+
+// Whether no cell of one grid has water that the other lacks, going by `at` alone.
+fn is_within(chart: Grid, other: Grid) -> Bool {
+  for y in 0..other.height {
+    for x in 0..other.width {
+      if chart.at(x, y) is some(shown) and shown > (other.at(x, y) else return false) {
+        return false
+      }
+    }
+  }
+
+  chart.width == other.width and chart.height == other.height
+}
+
+test "the file fits, errs shallow, and names just the boats that it stops" (
+  sample: Sample,
+  drafts: Drafts,
+  budget: Budget,
+) {
+  survey = sample.survey()
+  channel = sample.channel()
+  boats = fleet(drafts)
+  encoded = encode(survey, channel, boats, budget)
+  chart = decode(encoded.file)
+
+  expect encoded.file.size <= budget
+  expect is_within(chart, survey)
+  expect encoded.too_deep == boats.filter(boat => not can_pass(survey, channel, boat.draft))
+  expect encoded.lost == boats.filter(
+    boat => can_pass(survey, channel, boat.draft) and not can_pass(chart, channel, boat.draft)
+  )
+}
+
+test "with room to spare, the chart is the survey" (sample: Sample, drafts: Drafts) {
+  encoded = encode(sample.survey(), sample.channel(), fleet(drafts), plenty)
+  expect decode(encoded.file) == sample.survey()
+  expect encoded.lost == []
+}
+
+test "the budget is used up, unless the chart is exact" (
+  sample: Sample,
+  drafts: Drafts,
+  budget: Budget,
+) {
+  encoded = encode(sample.survey(), sample.channel(), fleet(drafts), budget)
+
+  // No step takes more than 14 bytes.
+  expect encoded.file.size >= budget - 14 or decode(encoded.file) == sample.survey()
+}
+
+test "an even slope takes one plane" {
+  survey = Grid.filled_by(100, 60, (x, y) => 300 + 2 * x - 3 * y)
+  expect decode(encode(survey, corner_to_corner(survey), [], 16).file) == survey
+}
+
+test "a survey with no soundings is all unknown, and passes nobody" {
+  survey = Grid.new(5, 3)
+  encoded = encode(survey, corner_to_corner(survey), fleet([1]), plenty)
+  expect decode(encoded.file) == survey
+  expect encoded.lost == [] and encoded.too_deep == fleet([1])
+}
+
+test "the smallest budget gives a blank chart, and a smaller one is refused" {
+  survey = drawn("555\n555")
+  boats = fleet([500, Int.max_value(), 100, 501, 100])
+  expect encode(survey, corner_to_corner(survey), boats, each(-1, 0, 7)) fails :budget_below(8)
+
+  encoded = encode(survey, corner_to_corner(survey), boats, 8)
+  expect decode(encoded.file) == Grid.new(3, 2)
+  expect encoded.lost == fleet([500, 100, 100])
+  expect encoded.too_deep == fleet([Int.max_value(), 501])
+}
+
+test "an end outside the grid is refused" {
+  inside = Cell { x: 1, y: 0 }
+  outside = each(Cell { x: 2, y: 0 }, Cell { x: 0, y: 1 }, Cell { x: -1, y: 0 })
+  channel = each(Channel { from: inside, to: outside }, Channel { from: outside, to: inside })
+  expect encode(drawn("55"), channel, [], 100) fails EncodeError.end_outside_grid(outside)
+}
