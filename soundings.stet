@@ -51,7 +51,7 @@ pub fn encode(survey: Grid, channel: Channel, boats: [Boat], budget: Int) -> Enc
 
   surveyed_depth = controlling_depth(survey, channel)
   drafts = boats.filter(boat => boat.draft <= surveyed_depth).map(boat => i16(boat.draft)).sorted()
-  bytes = compress(survey, drafts, min(budget, 1 << 56))  // No list of bytes is longer.
+  bytes = compress(survey, channel, drafts, min(budget, 1 << 56))  // No list of bytes is longer.
 
   // The promises are checked, and the report is made, on what the receiver will really see.
   chart = decode(bytes, survey.width * survey.height) catch e {

@@ -86,3 +86,37 @@ test "an end outside the grid is refused" {
   channel = each(Channel { from: inside, to: outside }, Channel { from: outside, to: inside })
   expect encode(drawn("55"), channel, [], 100) fails EncodeError.end_outside_grid(outside)
 }
+
+// A lumpy lake takes the lower half. Above it, a cut two cells wide is only just deep enough.
+fn cut_and_lake() -> Grid {
+  Grid.filled_by(32, 32, (x, y) => {
+    if y >= 16 {
+      2000 + 900 * ((x / 4 + y / 4) % 3)
+    } else if y == 5 or y == 6 {
+      210 + x % 3
+    } else {
+      190
+    }
+  })
+}
+
+const along_the_cut = Channel { from: Cell { x: 0, y: 5 }, to: Cell { x: 31, y: 6 } }
+
+// Returns the water that a chart shows in the lake, beyond what the cut's banks have.
+fn lake_water(chart: Grid) -> Int {
+  var total = 0
+  for y in 16..32 {
+    for x in 0..32 { total += max((chart.at(x, y) else 0) - 190, 0) }
+  }
+
+  total
+}
+
+test "a little hidden depth in the cut comes before a great deal in the lake" {
+  survey = cut_and_lake()
+  with_boat = decode(encode(survey, along_the_cut, fleet([200]), 150).file)
+  without = decode(encode(survey, along_the_cut, [], 150).file)
+  expect can_pass(with_boat, along_the_cut, 200)
+  expect not can_pass(without, along_the_cut, 200)
+  expect lake_water(without) > lake_water(with_boat)
+}

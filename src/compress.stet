@@ -2,10 +2,12 @@
 
 import ./file
 import ./grid { Grid }
+import ./passage { Channel }
 import ./patch { Patch }
 import ./pyramid { Pyramid }
 import ./refine { refine }
 import ./relief { flags_size }
+import ./route { Route, find_route }
 import ./worth { Scale }
 
 // Returns the size in bytes of a file that shows nothing.
@@ -15,13 +17,20 @@ pub fn smallest_size(survey: Grid) -> Int {
 }
 
 // The drafts are those that can get through on the survey, in rising order.
-pub fn compress(survey: Grid, drafts: [i16], budget: Size) -> List<u8> {
+pub fn compress(survey: Grid, channel: Channel, drafts: [i16], budget: Size) -> List<u8> {
   require budget >= smallest_size(survey)
 
   whole = Patch.whole(survey)
   shoals = Pyramid.new(survey)
-  nodes = refine(shoals, scale_for(shoals, drafts), 8 * budget - file.frame_size(whole))
+
+  // The deepest boat's route will do for all the others.
+  way = drafts.last().map(draft => route_for(shoals, channel, draft))
+  nodes = refine(shoals, scale_for(shoals, drafts), way, 8 * budget - file.frame_size(whole))
   file.write(whole, nodes)
+}
+
+fn route_for(shoals: Pyramid, channel: Channel, draft: i16) -> Route {
+  find_route(shoals, channel, draft) else panic("a draft that can get through has no route")
 }
 
 fn scale_for(shoals: Pyramid, drafts: [i16]) -> Scale {

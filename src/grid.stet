@@ -40,9 +40,11 @@ pub fn Grid.has(self, x: Int, y: Int) -> Bool { 0 <= x < @width and 0 <= y < @he
 // Returns none if the cell is unknown, or is outside the grid.
 pub fn Grid.at(self, x: Int, y: Int) -> Depth? {
   if not @has(x, y) { return none }
-  stored = @cells[y * @width + x]
+  stored = @stored_at(x, y)
   if stored == unknown { none } else { Int(stored) }
 }
+
+internal fn Grid.stored_at(self, x: Int, y: Int) -> i16 { @cells[y * @width + x] }
 
 pub fn Grid.set(edit self, x: Int, y: Int, depth: Depth?) {
   require @has(x, y)

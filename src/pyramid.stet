@@ -20,18 +20,18 @@ pub fn Pyramid.new(survey: Grid) -> Pyramid {
 // The square's side is two to the power `scale`, and it holds the cell at x and y.
 pub fn Pyramid.floor(self, scale: Int, x: Int, y: Int) -> i16 {
   if scale == 0 {
-    stored_at(@survey, x, y)
+    @survey.stored_at(x, y)
   } else {
-    stored_at(@floors[scale - 1], x >> scale, y >> scale)
+    @floors[scale - 1].stored_at(x >> scale, y >> scale)
   }
 }
 
 // Returns the shallowest sounding in such a square, or `unknown` if it has none.
 pub fn Pyramid.shoal(self, scale: Int, x: Int, y: Int) -> i16 {
   if scale == 0 {
-    stored_at(@survey, x, y)
+    @survey.stored_at(x, y)
   } else {
-    stored_at(@shoals[scale - 1], x >> scale, y >> scale)
+    @shoals[scale - 1].stored_at(x >> scale, y >> scale)
   }
 }
 
@@ -42,8 +42,6 @@ pub fn Pyramid.shoal_of(self, patch: Patch) -> i16 { @shoal(patch.scale(), patch
 // Returns the shallower of two values, passing over one that's unknown. Subtracting 1 wraps
 // `unknown` round to the top of the range.
 pub fn shallower(a: i16, b: i16) -> i16 { min(a -% 1, b -% 1) +% 1 }
-
-fn stored_at(grid: Grid, x: Int, y: Int) -> i16 { grid.cells[y * grid.width + x] }
 
 fn shrunk(survey: Grid, combine: fn(i16, i16) -> i16) -> List<Grid> {
   var layers = List<Grid>()

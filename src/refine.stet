@@ -1,14 +1,16 @@
 // Grows the tree of patches, one step at a time, until its bits run out. A step either gives a
-// patch a plane or splits it.
+// patch a plane or splits it. The patches that block the route come first, and cosmetic ones wait
+// until none does.
 
 import ./agenda { Agenda }
 import ./fit { fit }
-import ./grid { Grid, unknown }
+import ./grid { Cell, Grid, unknown }
 import ./patch { Patch }
 import ./plane { Plane }
 import ./pyramid { Pyramid }
 import ./relief { Node, flags_size, plane_size }
-import ./worth { Scale }
+import ./route { Route }
+import ./worth { Hidden, Scale }
 
 // Splitting a patch is expected to uncover its hidden water at about this many bits for the lot.
 const bits_to_uncover = 128
@@ -30,7 +32,7 @@ type Tree {
 
 // Returns a tree that takes no more than `bits`. It stops at the first step that doesn't fit, so a
 // larger budget only ever adds to the same tree.
-pub fn refine(pyramid: Pyramid, scale: Scale, bits: Int) -> List<Node> {
+pub fn refine(pyramid: Pyramid, scale: Scale, route: Route?, bits: Int) -> List<Node> {
   require bits >= flags_size(Patch.whole(pyramid.survey), false)
 
   whole = Patch.whole(pyramid.survey)
@@ -40,8 +42,67 @@ pub fn refine(pyramid: Pyramid, scale: Scale, bits: Int) -> List<Node> {
     bits_left: bits - flags_size(whole, false),
   }
 
-  tree.polish(pyramid, scale, [Leaf { node: 0, patch: whole, guess: Plane {} }])
+  root = Leaf { node: 0, patch: whole, guess: Plane {} }
+  var leaves: List<Leaf> = [root]
+  if route is some(way) {
+    leaves = tree.unblock(pyramid, scale, way, root) else return take tree.nodes
+  }
+
+  tree.polish(pyramid, scale, leaves)
   take tree.nodes
+}
+
+// Refines each patch that hides part of the route, largest first. Returns all the leaves once the
+// route is open, or none if the bits ran out before that.
+fn Tree.unblock(
+  edit self,
+  pyramid: Pyramid,
+  scale: Scale,
+  route: Route,
+  root: Leaf,
+) -> List<Leaf>? {
+  var leaves = List<Leaf>(), quarters = List<Leaf>(), to_check = Deque<(Leaf, List<Cell>)>()
+  to_check.push_back((root, route.cells))
+  while to_check.pop_front() is some((leaf, cells)) {
+    node = @nodes[leaf.node]
+    shallows = cells.filter(cell => @chart.stored_at(cell.x, cell.y) < route.draft)
+    if cells.is_empty() or (node.is_surveyed and shallows.is_empty()) {
+      leaves.push(leaf)
+    } else if node.plane is none
+        and @plane_to_unblock(pyramid, scale, leaf, shallows, route.draft) is some(plane) {
+      to_check.push_front((try @add_plane(leaf, plane), cells))
+    } else {
+      if not @split(pyramid, leaf, edit quarters) { return none }
+      for quarter in quarters {
+        to_check.push_back((quarter, cells.filter(cell => quarter.patch.has(cell))))
+      }
+    }
+  }
+
+  leaves
+}
+
+// Returns a plane for a patch that blocks the route, or none if it's better just to split it.
+fn Tree.plane_to_unblock(
+  self,
+  pyramid: Pyramid,
+  scale: Scale,
+  leaf: Leaf,
+  shallows: [Cell],
+  draft: i16,
+) -> Plane? {
+  if shallows.is_empty() { return none }
+  Leaf { patch, guess, .. } = leaf
+  plane = try fit(pyramid, patch, guess.slope)
+  if shallows.all(cell => plane.depth_at(patch, cell.x - patch.x, cell.y - patch.y) >= draft) {
+    return plane
+  }
+
+  // The plane that's deepest on average can be too shallow at one end, where a flat one isn't.
+  if pyramid.floor_of(patch) >= draft { return Plane { level: pyramid.floor_of(patch) } }
+
+  hidden = scale.measure(pyramid.survey, @chart, patch, plane)
+  if plane_priority(leaf, plane, hidden) is none { none } else { plane }
 }
 
 // Takes the steps that uncover the most water for each bit.
@@ -64,30 +125,31 @@ fn Tree.polish(edit self, pyramid: Pyramid, scale: Scale, leaves: [Leaf]) {
 
 // Queues the better step for a leaf, unless it hides nothing.
 fn Tree.plan(self, pyramid: Pyramid, scale: Scale, leaf: Leaf, edit agenda: Agenda<Job>) {
-  Leaf { patch, guess, .. } = leaf
   node = @nodes[leaf.node]
-  plane = node.plane else (fit(pyramid, patch, guess.slope) else return)
-  hidden = scale.measure(pyramid.survey, @chart, patch, plane)
-  by_plane = per_bit(hidden.now - hidden.with_plane, plane_size(plane, guess, patch))
-  by_split = per_bit(hidden.now, bits_to_uncover)
-  is_plane_better = by_plane > 0 and (by_plane >= by_split or patch.is_one_cell())
+  plane = node.plane else (fit(pyramid, leaf.patch, leaf.guess.slope) else return)
+  hidden = scale.measure(pyramid.survey, @chart, leaf.patch, plane)
+  by_plane = plane_priority(leaf, plane, hidden)
 
   if not node.is_surveyed {
     // Nothing shows here until the gaps are split off, but a plane will serve all the parts.
-    priority = per_bit(hidden.if_blank, bits_to_uncover)
-    agenda.push(
-      Job { leaf, step: if is_plane_better { :add_plane(plane, priority) } else { :split } },
-      priority,
-    )
-  } else if is_plane_better {
-    agenda.push(
-      Job { leaf, step: :add_plane(plane, per_bit(hidden.with_plane, bits_to_uncover)) },
-      by_plane,
-    )
-  } else if by_split > 0 {
-    agenda.push(Job { leaf, step: :split }, by_split)
+    priority = split_priority(hidden.if_blank)
+    step: Step = if by_plane is none { :split } else { :add_plane(plane, priority) }
+    agenda.push(Job { leaf, step }, priority)
+  } else if by_plane is some(priority) {
+    agenda.push(Job { leaf, step: :add_plane(plane, split_priority(hidden.with_plane)) }, priority)
+  } else if hidden.now > 0 {
+    agenda.push(Job { leaf, step: :split }, split_priority(hidden.now))
   }
 }
+
+// Returns the water that a plane uncovers for each bit, or none if a split should do better.
+fn plane_priority(leaf: Leaf, plane: Plane, hidden: Hidden) -> Int? {
+  priority = per_bit(hidden.now - hidden.with_plane, plane_size(plane, leaf.guess, leaf.patch))
+  is_better = priority >= split_priority(hidden.now) or leaf.patch.is_one_cell()
+  if priority > 0 and is_better { priority } else { none }
+}
+
+fn split_priority(worth: Int) -> Int { per_bit(worth, bits_to_uncover) }
 
 // Rounds up, so that only no worth at all gives 0.
 fn per_bit(worth: Int, bits: Int) -> Int { (worth * 64).ceil_div(bits) }
