@@ -2,7 +2,7 @@
 
 pub module
 
-import ./src/compress { compress, smallest_size }
+import ./src/compress { compress, read_back, smallest_size }
 import ./src/file
 import ./src/grid
 import ./src/passage
@@ -50,14 +50,13 @@ pub fn encode(survey: Grid, channel: Channel, boats: [Boat], budget: Int) -> Enc
   if budget < smallest_size(survey) { fail :budget_below(smallest_size(survey)) }
 
   surveyed_depth = controlling_depth(survey, channel)
-  drafts = boats.filter(boat => boat.draft <= surveyed_depth).map(boat => i16(boat.draft)).sorted()
+  var drafts =
+    boats.filter(boat => boat.draft <= surveyed_depth).map(boat => i16(boat.draft)).sorted()
+  drafts.dedup()
   bytes = compress(survey, channel, drafts, min(budget, 1 << 56))  // No list of bytes is longer.
 
   // The promises are checked, and the report is made, on what the receiver will really see.
-  chart = decode(bytes, survey.width * survey.height) catch e {
-    panic("can't read its own file: {e}")
-  }
-
+  chart = read_back(bytes, survey)
   if bytes.size > budget { panic("the file is over its budget") }
   if not chart.errs_shallow_of(survey) { panic("the file shows water that wasn't sounded") }
 

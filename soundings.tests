@@ -120,3 +120,28 @@ test "a little hidden depth in the cut comes before a great deal in the lake" {
   expect not can_pass(without, along_the_cut, 200)
   expect lake_water(without) > lake_water(with_boat)
 }
+
+test "a budget that's too tight for slopes keeps the passage as a flat fairway" {
+  encoded = encode(cut_and_lake(), along_the_cut, fleet([200, 205]), 32)
+  expect encoded.lost == []
+  expect controlling_depth(decode(encoded.file), along_the_cut) == 205
+}
+
+test "while the cut is closed, the lake gets nothing" {
+  survey = cut_and_lake()
+  for budget in 8..40 {
+    encoded = encode(survey, along_the_cut, fleet([150, 200]), budget)
+    expect encoded.lost == [] or lake_water(decode(encoded.file)) == 0
+  }
+}
+
+test "if only some boats can be served, the deepest that fits is" {
+  // The shelf is one big square. Only a trench that winds across it takes more than 200.
+  survey = Grid.filled_by(32, 32, (x, y) => {
+    if y % 2 == 0 or x == (if y % 4 == 1 { 31 } else { 0 }) { 400 } else { 200 }
+  })
+
+  channel = Channel { from: Cell { x: 0, y: 0 }, to: Cell { x: 0, y: 30 } }
+  encoded = encode(survey, channel, fleet([400, 100, 201, 200, 401]), 20)
+  expect encoded.lost == fleet([400, 201]) and encoded.too_deep == fleet([401])
+}

@@ -1,8 +1,9 @@
 // Decides what goes in a file. Nothing here is trusted: `encode` checks the file that it makes.
 
+import ./fairway { Fairway }
 import ./file
 import ./grid { Grid }
-import ./passage { Channel }
+import ./passage { Channel, controlling_depth }
 import ./patch { Patch }
 import ./pyramid { Pyramid }
 import ./refine { refine }
@@ -16,17 +17,61 @@ pub fn smallest_size(survey: Grid) -> Int {
   (file.frame_size(whole) + flags_size(whole, false)).ceil_div(8)
 }
 
-// The drafts are those that can get through on the survey, in rising order.
+// The drafts are those that can get through on the survey, in rising order with no repeats.
 pub fn compress(survey: Grid, channel: Channel, drafts: [i16], budget: Size) -> List<u8> {
   require budget >= smallest_size(survey)
 
   whole = Patch.whole(survey)
   shoals = Pyramid.new(survey)
+  scale = scale_for(shoals, drafts)
+  bits = 8 * budget - file.frame_size(whole)
 
   // The deepest boat's route will do for all the others.
   way = drafts.last().map(draft => route_for(shoals, channel, draft))
-  nodes = refine(shoals, scale_for(shoals, drafts), way, 8 * budget - file.frame_size(whole))
-  file.write(whole, nodes)
+  sloping = refine(shoals, scale, way, bits)
+  bytes = file.write(whole, sloping.nodes)
+  if not sloping.is_blocked { return bytes }
+
+  // There isn't room to show the route in slopes. Start again with a fairway, if one can let more
+  // boats through, and leave what's over to the boats that are deeper still.
+  charted_depth = controlling_depth(read_back(bytes, survey), channel)
+  lost = drafts[drafts.partition_point(draft => draft <= charted_depth)..]
+  flats = deepest_fairway(shoals, channel, lost, bits - flags_size(whole, false)) else return bytes
+  still_blocked = if flats.depth == drafts.last() { none } else { way }
+  file.write(
+    whole,
+    refine(shoals, scale, still_blocked, bits - flats.bit_count(whole)).nodes,
+    flats,
+  )
+}
+
+// Returns the chart in a file that was made from this survey.
+pub fn read_back(bytes: [u8], survey: Grid) -> Grid {
+  file.read(bytes, survey.cells.size) catch e { panic("the encoder can't read its own file: {e}") }
+}
+
+// Returns a fairway that fits, for the deepest of the drafts that it can. A shallower draft has
+// more water to choose from and so is nearly always cheaper, which lets this bisect.
+fn deepest_fairway(shoals: Pyramid, channel: Channel, drafts: [i16], bits: Int) -> Fairway? {
+  var best: Fairway? = none
+  var low = 0, high = drafts.size, tried = drafts.size - 1
+  while low < high {
+    flats = Fairway {
+      depth: drafts[tried],
+      squares: route_for(shoals, channel, drafts[tried]).squares,
+    }
+
+    if flats.bit_count(Patch.whole(shoals.survey)) <= bits {
+      best = flats
+      low = tried + 1
+    } else {
+      high = tried
+    }
+
+    tried = (low + high) / 2
+  }
+
+  best
 }
 
 fn route_for(shoals: Pyramid, channel: Channel, draft: i16) -> Route {

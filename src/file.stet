@@ -4,11 +4,13 @@
 //   bits      packed lowest first, and padded with zeros to a whole byte:
 //               the grid's width and height, each less 1, as codes of order 6 (codes.stet)
 //               the sloping patches (relief.stet)
+//               a 1 and a fairway (fairway.stet), or a 0
 //   4 bytes   the CRC-32 of all that, lowest byte first. A flipped bit could otherwise add water
 
 import crc
 import cursor/low_bits { Reader, Writer }
-import ./codes { BadNumber, put_unsigned, read_unsigned, unsigned_size }
+import ./codes { BadNumber, put_flag, put_unsigned, read_flag, read_unsigned, unsigned_size }
+import ./fairway { Fairway }
 import ./grid { Grid, Side }
 import ./patch { Patch }
 import ./relief { Node }
@@ -29,17 +31,19 @@ DecodeError is Shown {
   }
 }
 
-// Returns how many bits a file takes, apart from its patches and its padding.
+// Returns how many bits a file takes, apart from its patches, its fairway and its padding.
 pub fn frame_size(whole: Patch) -> Int {
   sides = unsigned_size(whole.width - 1, side_order) + unsigned_size(whole.height - 1, side_order)
-  8 + sides + 8 * checksum_size
+  8 + sides + 1 + 8 * checksum_size
 }
 
-pub fn write(whole: Patch, nodes: [Node]) -> List<u8> {
+pub fn write(whole: Patch, nodes: [Node], flats: Fairway? = none) -> List<u8> {
   var out = Writer.append_to([tag])
   put_unsigned(edit out, whole.width - 1, side_order)
   put_unsigned(edit out, whole.height - 1, side_order)
   relief.write(edit out, nodes, whole)
+  put_flag(edit out, flats is not none)
+  if flats is some(chain) { chain.write(edit out, whole) }
 
   var bytes = out.finish()
   bytes.put_le32(crc.crc32(0, bytes))
@@ -57,11 +61,16 @@ pub fn read(bytes: [u8], max_cells: Int) -> Grid fails DecodeError {
   if width * height > max_cells { fail :too_many_cells(width * height) }
 
   var chart = Grid.new(width, height)
-  relief.paint(edit input, edit chart) catch _ { fail :damaged }
+  paint(edit input, edit chart) catch _ { fail :damaged }
   if input.align() != 0 or input.remaining() > 0 { fail :damaged }
   chart
 }
 
 fn read_side(edit input: Reader) -> Side {
   Side.of(read_unsigned(edit input, side_order) + 1) else fail BadNumber {}
+}
+
+fn paint(edit input: Reader, edit chart: Grid) {
+  relief.paint(edit input, edit chart)
+  if read_flag(edit input) { fairway.paint(edit input, edit chart) }
 }

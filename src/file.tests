@@ -25,8 +25,8 @@ fn sealed(bits: [u8]) -> List<u8> {
 
 test "the format, worked by hand" {
   // Lowest bit first: 1 000000 for each side, 1 for surveyed, 1 for a plane, and 01 101 for the
-  // level, since 5 maps to 9, and 9 + 4 is 0b1101.
-  bytes = sealed([0b1_0000001, 0b11_000000, 0b101_10])
+  // level, since 5 maps to 9, and 9 + 4 is 0b1101. A 0 says that there's no fairway.
+  bytes = sealed([0b1_0000001, 0b11_000000, 0b0_101_10])
   expect write(Patch.whole(Grid.new(1, 1)), [Node { is_surveyed: true, plane: Plane { level: 5 } }])
     == bytes
   expect read(bytes, 1).at(0, 0) == 5
@@ -34,6 +34,15 @@ test "the format, worked by hand" {
 
 test "a cell gets the deepest plane over it, and a gap gets none" {
   expect read(sample_file(), 4) == drawn("1.54")
+}
+
+test "a fairway deepens what the planes show, even in a patch with gaps" {
+  whole = Patch.whole(Grid.new(4, 1))
+  flats = Fairway { depth: 200, squares: [Patch { x: 2, y: 0, width: 2, height: 1 }] }
+  plane = Plane { level: 100, slope: Slope { across: 800 } }
+  expect read(write(whole, [Node { is_surveyed: false }], flats), 4) == drawn("..22")
+  expect read(write(whole, [Node { is_surveyed: true, plane }], flats), 4).cells
+    == [-300, -100, 200, 300]
 }
 
 test "a flipped bit is refused wherever it is" {

@@ -30,9 +30,12 @@ type Tree {
   bits_left: Int,
 }
 
+// `is_blocked` says that the bits ran out before all of the route was shown.
+pub data Refined { nodes: List<Node>, is_blocked: Bool }
+
 // Returns a tree that takes no more than `bits`. It stops at the first step that doesn't fit, so a
 // larger budget only ever adds to the same tree.
-pub fn refine(pyramid: Pyramid, scale: Scale, route: Route?, bits: Int) -> List<Node> {
+pub fn refine(pyramid: Pyramid, scale: Scale, route: Route?, bits: Int) -> Refined {
   require bits >= flags_size(Patch.whole(pyramid.survey), false)
 
   whole = Patch.whole(pyramid.survey)
@@ -45,22 +48,17 @@ pub fn refine(pyramid: Pyramid, scale: Scale, route: Route?, bits: Int) -> List<
   root = Leaf { node: 0, patch: whole, guess: Plane {} }
   var leaves: List<Leaf> = [root]
   if route is some(way) {
-    leaves = tree.unblock(pyramid, scale, way, root) else return take tree.nodes
+    leaves = tree.unblock(pyramid, way, root)
+      else return Refined { nodes: take tree.nodes, is_blocked: true }
   }
 
   tree.polish(pyramid, scale, leaves)
-  take tree.nodes
+  Refined { nodes: take tree.nodes, is_blocked: false }
 }
 
 // Refines each patch that hides part of the route, largest first. Returns all the leaves once the
 // route is open, or none if the bits ran out before that.
-fn Tree.unblock(
-  edit self,
-  pyramid: Pyramid,
-  scale: Scale,
-  route: Route,
-  root: Leaf,
-) -> List<Leaf>? {
+fn Tree.unblock(edit self, pyramid: Pyramid, route: Route, root: Leaf) -> List<Leaf>? {
   var leaves = List<Leaf>(), quarters = List<Leaf>(), to_check = Deque<(Leaf, List<Cell>)>()
   to_check.push_back((root, route.cells))
   while to_check.pop_front() is some((leaf, cells)) {
@@ -69,7 +67,7 @@ fn Tree.unblock(
     if cells.is_empty() or (node.is_surveyed and shallows.is_empty()) {
       leaves.push(leaf)
     } else if node.plane is none
-        and @plane_to_unblock(pyramid, scale, leaf, shallows, route.draft) is some(plane) {
+        and @plane_to_unblock(pyramid, leaf, shallows, route.draft) is some(plane) {
       to_check.push_front((try @add_plane(leaf, plane), cells))
     } else {
       if not @split(pyramid, leaf, edit quarters) { return none }
@@ -82,11 +80,11 @@ fn Tree.unblock(
   leaves
 }
 
-// Returns a plane for a patch that blocks the route, or none if it's better just to split it.
+// Returns a plane for a patch that blocks the route, or none if it's better just to split it. Only
+// the route's cells count, or a plane that did nothing for them would be cosmetic detail.
 fn Tree.plane_to_unblock(
   self,
   pyramid: Pyramid,
-  scale: Scale,
   leaf: Leaf,
   shallows: [Cell],
   draft: i16,
@@ -94,15 +92,20 @@ fn Tree.plane_to_unblock(
   if shallows.is_empty() { return none }
   Leaf { patch, guess, .. } = leaf
   plane = try fit(pyramid, patch, guess.slope)
-  if shallows.all(cell => plane.depth_at(patch, cell.x - patch.x, cell.y - patch.y) >= draft) {
-    return plane
+
+  // How much water the route lacks, now and with the plane.
+  var lack = 0, lack_with_plane = 0
+  for cell in shallows {
+    shown = Int(max(@chart.stored_at(cell.x, cell.y), 0))
+    lack += draft - shown
+    lack_with_plane += draft
+      - Int(plane.depth_at(patch, cell.x - patch.x, cell.y - patch.y)).clamp(shown, draft)
   }
 
   // The plane that's deepest on average can be too shallow at one end, where a flat one isn't.
-  if pyramid.floor_of(patch) >= draft { return Plane { level: pyramid.floor_of(patch) } }
-
-  hidden = scale.measure(pyramid.survey, @chart, patch, plane)
-  if plane_priority(leaf, plane, hidden) is none { none } else { plane }
+  floor = pyramid.floor_of(patch)
+  if lack_with_plane > 0 and floor >= draft { return Plane { level: floor } }
+  if 2 * lack_with_plane <= lack { plane } else { none }
 }
 
 // Takes the steps that uncover the most water for each bit.

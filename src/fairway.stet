@@ -1,0 +1,60 @@
+// A chain of flat patches that all show the same depth. It says far less about a route than sloping
+// patches do, in far fewer bits, so it can keep a passage open when they can't.
+//
+// It's written as its depth, in a code of order 8, and then a tree of its own. Each patch is:
+//
+//   1 bit     whether any of it is in the fairway
+//   1 bit     if so, whether all of it is. It's left out for a patch of one cell
+//   the rest  if only part of it is, its quarters
+
+import cursor/low_bits { Reader, Writer }
+import ./codes { BadNumber, put_flag, put_unsigned, read_flag, read_unsigned }
+import ./grid { Cell, Grid }
+import ./patch { Patch }
+import ./plane { Plane }
+
+const depth_order = 8
+
+// The squares are patches of the grid, and don't overlap.
+pub data Fairway { depth: i16 where it > 0, squares: List<Patch> }
+
+pub fn Fairway.write(self, edit out: Writer, whole: Patch) {
+  put_unsigned(edit out, @depth, depth_order)
+  write_patch(edit out, whole, @squares)
+}
+
+fn write_patch(edit out: Writer, patch: Patch, squares_inside: [Patch]) {
+  put_flag(edit out, not squares_inside.is_empty())
+  if squares_inside.is_empty() or patch.is_one_cell() { return }
+  put_flag(edit out, squares_inside[0] == patch)
+  if squares_inside[0] == patch { return }
+
+  for number in 0..4 {
+    quarter = patch.quarter(number) else continue
+    write_patch(edit out, quarter, squares_inside.filter(square => quarter.has(Cell {
+      x: square.x,
+      y: square.y,
+    })))
+  }
+}
+
+// Returns how many bits `write` takes.
+pub fn Fairway.bit_count(self, whole: Patch) -> Int {
+  var out = Writer.new()
+  @write(edit out, whole)
+  8 * out.out.size + out.pending
+}
+
+// Reads a fairway, and deepens the chart to it.
+pub fn paint(edit input: Reader, edit chart: Grid) {
+  depth = i16.of(read_unsigned(edit input, depth_order)) else fail BadNumber {}
+  var unread: List<Patch> = [Patch.whole(chart)]
+  while unread.pop() is some(patch) {
+    if not read_flag(edit input) { continue }
+    if patch.is_one_cell() or read_flag(edit input) {
+      Plane { level: depth }.paint(edit chart, patch)
+    } else {
+      for number in reverse 0..4 { unread.push(patch.quarter(number) else continue) }
+    }
+  }
+}

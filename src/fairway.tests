@@ -1,0 +1,22 @@
+import ./passage { controlling_depth }
+import ./pyramid { Pyramid }
+import ./route { find_route }
+import ./samples { Sample }
+
+test "a fairway shows its depth on its squares, and nothing elsewhere" (sample: Sample) {
+  survey = sample.survey()
+  draft = max(controlling_depth(survey, sample.channel()), 1)
+  way = find_route(Pyramid.new(survey), sample.channel(), i16(draft)) else return
+  fairway = Fairway { depth: way.draft, squares: way.squares }
+
+  var out = Writer.new(), chart = Grid.new(survey.width, survey.height)
+  fairway.write(edit out, Patch.whole(survey))
+  bytes = out.finish()
+  var input = low_bits.reader(bytes)
+  paint(edit input, edit chart)
+
+  expect input.position == fairway.bit_count(Patch.whole(survey))
+  expect chart == Grid.filled_by(survey.width, survey.height, (x, y) => {
+    if way.squares.any(square => square.has(Cell { x, y })) { draft } else { none }
+  })
+}
