@@ -13,7 +13,7 @@ import ./route { Route }
 import ./worth { Hidden, Scale }
 
 // Splitting a patch is expected to uncover its hidden water at about this many bits for the lot.
-const bits_to_uncover = 128
+const bits_to_uncover = 96
 
 // A patch that hasn't been split. Its guess is the nearest plane at or above it in the tree.
 data Leaf { node: u32, patch: Patch, guess: Plane }
