@@ -43,6 +43,26 @@ EncodeError is Shown {
 // Compresses a survey into at most `budget` bytes.
 pub fn encode(survey: Grid, channel: Channel, boats: [Boat], budget: Int) -> Encoded
     fails EncodeError {
+  claim fails
+    == (budget < smallest_size(survey)
+      or not survey.has(channel.from.x, channel.from.y)
+      or not survey.has(channel.to.x, channel.to.y))
+  claim if succeeds { result.file.size <= budget }
+  claim if succeeds {
+    grid.is_cautious(decode(result.file, survey.width * survey.height), survey)
+  }
+
+  claim if succeeds {
+    chart = decode(result.file, survey.width * survey.height)
+    result.lost == boats.filter(
+      boat => gets_through(boat, survey, channel) and not gets_through(boat, chart, channel)
+    )
+  }
+
+  claim if succeeds {
+    result.too_deep == boats.filter(boat => not gets_through(boat, survey, channel))
+  }
+
   for end in [channel.from, channel.to] {
     if not survey.has(end.x, end.y) { fail :end_outside_grid(end) }
   }
@@ -66,6 +86,10 @@ pub fn encode(survey: Grid, channel: Channel, boats: [Boat], budget: Int) -> Enc
     lost: boats.filter(boat => charted_depth < boat.draft <= surveyed_depth),
     too_deep: boats.filter(boat => boat.draft > surveyed_depth),
   }
+}
+
+spec fn gets_through(boat: Boat, depths: Grid, channel: Channel) -> Bool {
+  boat.draft <= controlling_depth(depths, channel)
 }
 
 // This many cells take 512 MiB.

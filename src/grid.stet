@@ -48,12 +48,24 @@ internal fn Grid.stored_at(self, x: Int, y: Int) -> i16 { @cells[y * @width + x]
 
 pub fn Grid.set(edit self, x: Int, y: Int, depth: Depth?) {
   require @has(x, y)
+  claim @at(x, y) == depth
 
   @cells[y * @width + x] = if depth is some(known) { i16(known) } else { unknown }
 }
 
+// Wherever the chart has a depth, the survey has one too, and it's at least as deep.
+pub spec fn is_cautious(chart: Grid, survey: Grid) -> Bool {
+  chart.width == survey.width and chart.height == survey.height and every y in 0..survey.height {
+    every x in 0..survey.width {
+      if chart.at(x, y) is some(shown) { survey.at(x, y) is some(sounding) and shown <= sounding }
+    }
+  }
+}
+
 // Whether this chart suggests no water that the survey didn't find.
 pub simd fn Grid.errs_shallow_of(self, survey: Grid) -> Bool {
+  claim if result { is_cautious(self, survey) }
+
   if @width != survey.width or @height != survey.height { return false }
   var is_too_deep = false
   for at, shown in @cells { is_too_deep |= shown > survey.cells[at] }
