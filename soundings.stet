@@ -98,6 +98,10 @@ pub const default_max_cells = 1 << 28
 // Returns the chart that a file holds. A few bytes can describe a huge chart, so one with more than
 // `max_cells` is refused before any memory is taken for it.
 pub fn decode(bytes: [u8], max_cells: Int = default_max_cells) -> Grid fails DecodeError {
+  claim never panics
+  claim terminates
+  claim if succeeds { result.width * result.height <= max_cells }
+
   file.read(bytes, max_cells)
 }
 

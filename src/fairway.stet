@@ -9,7 +9,7 @@
 
 import cursor/low_bits { Reader, Writer }
 import ./codes { BadNumber, put_flag, put_unsigned, read_flag, read_unsigned }
-import ./grid { Cell, Grid }
+import ./grid { Grid }
 import ./patch { Patch }
 import ./plane { Plane }
 
@@ -31,10 +31,9 @@ fn write_patch(edit out: Writer, patch: Patch, squares_inside: [Patch]) {
 
   for number in 0..4 {
     quarter = patch.quarter(number) else continue
-    write_patch(edit out, quarter, squares_inside.filter(square => quarter.has(Cell {
-      x: square.x,
-      y: square.y,
-    })))
+
+    // allow(may-not-terminate): each level halves the patch, so there are at most 25.
+    write_patch(edit out, quarter, squares_inside.filter(square => square.is_part_of(quarter)))
   }
 }
 
@@ -50,6 +49,9 @@ pub fn paint(edit input: Reader, edit chart: Grid) {
   depth = i16.of(read_unsigned(edit input, depth_order)) else fail BadNumber {}
   var unread: List<Patch> = [Patch.whole(chart)]
   while unread.pop() is some(patch) {
+    invariant every waiting in unread { waiting.is_in(chart) }
+    decreases input.remaining()
+
     if not read_flag(edit input) { continue }
     if patch.is_one_cell() or read_flag(edit input) {
       Plane { level: depth }.paint(edit chart, patch)

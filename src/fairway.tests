@@ -1,3 +1,4 @@
+import ./grid { Cell }
 import ./passage { controlling_depth }
 import ./pyramid { Pyramid }
 import ./route { find_route }

@@ -10,6 +10,7 @@ pub type Position = i32 where 0 <= it < 1 << 24
 pub type Length = i32 where 1 <= it <= 1 << 24
 
 pub data Patch { x: Position, y: Position, width: Length, height: Length }
+  where x + width <= 1 << 24 and y + height <= 1 << 24
 
 pub fn Patch.whole(grid: Grid) -> Patch {
   Patch { x: 0, y: 0, width: i32(grid.width), height: i32(grid.height) }
@@ -31,10 +32,18 @@ pub fn Patch.is_in(self, grid: Grid) -> Bool {
   @x + @width <= grid.width and @y + @height <= grid.height
 }
 
+pub fn Patch.is_part_of(self, other: Patch) -> Bool {
+  other.x <= @x
+    and @x + @width <= other.x + other.width
+    and other.y <= @y
+    and @y + @height <= other.y + other.height
+}
+
 // Returns one of the quarters, which are numbered in reading order, or none if the grid ends
 // before it.
 pub fn Patch.quarter(self, number: Int) -> Patch? {
   require 0 <= number < 4, not @is_one_cell()
+  claim if result is some(part) { part.is_part_of(self) }
 
   half = i32(1 << (@scale() - 1))
   (x, width) = try half_of(@x, @width, half, number % 2 == 1)
@@ -54,6 +63,8 @@ pub fn row_of(grid: Grid, patch: Patch, row: Int) -> [i16] {
 }
 
 pub inline fn edit_rows(edit grid: Grid, patch: Patch, change: fn(Int, edit [i16])) {
+  require patch.is_in(grid)
+
   for row in 0..patch.height {
     start = (patch.y + row) * grid.width + patch.x
     change(row, edit grid.cells[start..start + patch.width])

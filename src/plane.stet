@@ -34,11 +34,15 @@ pub fn Slope.ramp(self, patch: Patch) -> List<Tilt> {
 
 // Returns the depth of a row's middle cell.
 pub fn Plane.row_level(self, patch: Patch, y: Int) -> RowLevel {
+  require 0 <= y < patch.height
+
   @level + tilt(@slope.down, y, patch.height)
 }
 
 // Returns the depth at a position within the patch.
 pub fn Plane.depth_at(self, patch: Patch, x: Int, y: Int) -> i32 {
+  require 0 <= x < patch.width, 0 <= y < patch.height
+
   @row_level(patch, y) + tilt(@slope.across, x, patch.width)
 }
 
@@ -62,6 +66,8 @@ pub simd fn Slope.deepest_plane(self, survey: Grid, patch: Patch) -> Plane? {
 // Deepens each of the patch's cells that's shallower than the plane. Since no cell is ever made
 // shallower, more detail can't close a passage.
 pub simd fn Plane.paint(self, edit chart: Grid, patch: Patch) {
+  require patch.is_in(chart)
+
   ramp = @slope.ramp(patch)
   edit_rows(edit chart, patch, (y, edit row) => {
     level = @row_level(patch, y)
@@ -75,6 +81,8 @@ pub fn deepened(shown: i16, by_plane: i32) -> i16 { i16(min(max(i32(shown), by_p
 // Returns nearly the same plane, measured over a part of its patch. That's the guess from which
 // the part's own plane is coded.
 pub fn Plane.within(self, patch: Patch, part: Patch) -> Plane {
+  require part.is_part_of(patch)
+
   middle = @depth_at(patch, part.x - patch.x + part.width / 2, part.y - patch.y + part.height / 2)
   Plane {
     level: middle.clamp(-max_level, max_level),
@@ -86,5 +94,7 @@ pub fn Plane.within(self, patch: Patch, part: Patch) -> Plane {
 }
 
 fn narrowed(fall: Fall, length: Length, part_length: Length) -> Fall {
+  require part_length <= length
+
   if part_length == 1 { 0 } else { fall >> (halvings(length) - halvings(part_length)) }
 }

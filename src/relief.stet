@@ -74,6 +74,7 @@ fn write_node(edit out: Writer, nodes: [Node], index: Int, context: Context) {
 
   var next = Int(node.first_quarter)
   for number in 0..4 {
+    // allow(may-not-terminate): each level halves the patch, so there are at most 25.
     write_node(edit out, nodes, next, context.quarter(number, node) else continue)
     next += 1
   }
@@ -83,6 +84,9 @@ fn write_node(edit out: Writer, nodes: [Node], index: Int, context: Context) {
 pub fn paint(edit input: Reader, edit chart: Grid) {
   var unread: List<Context> = [Context { patch: Patch.whole(chart) }]
   while unread.pop() is some(context) {
+    invariant every waiting in unread { waiting.patch.is_in(chart) }
+    decreases input.remaining()
+
     patch = context.patch
     is_surveyed = context.is_parent_surveyed or read_flag(edit input)
     plane = if read_flag(edit input) { read_plane(edit input, context) } else { none }
