@@ -145,3 +145,9 @@ test "if only some boats can be served, the deepest that fits is" {
   encoded = encode(survey, channel, fleet([400, 100, 201, 200, 401]), 20)
   expect encoded.lost == fleet([400, 201]) and encoded.too_deep == fleet([401])
 }
+
+test "a refusal says what to change" {
+  expect "{EncodeError.budget_below(8)}"
+    == "the budget is less than the 8 bytes that a blank chart takes"
+  expect "{DecodeError.too_many_cells(9)}" == "the chart has 9 cells, which is more than max_cells"
+}

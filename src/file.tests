@@ -80,3 +80,26 @@ test "any bits under a good checksum are read or refused" (width: u8, bits: List
     return
   }
 }
+
+test "a side, a level or a fall that's out of range is refused" {
+  // The first case is a good file, to show that only the number is at fault in the others.
+  (width, level, fall) = each(
+    (2, 1 << 18, -1 << 17),
+    ((1 << 24) + 1, 0, 0),
+    (2, (1 << 18) + 1, 0),
+    (2, 0, (1 << 17) + 1),
+  )
+  var out = Writer.new()
+  put_unsigned(edit out, width - 1, side_order)
+  put_unsigned(edit out, 0, side_order)
+  out.put(0b11, 2)
+  codes.put_signed(edit out, level, 2)
+  codes.put_signed(edit out, fall, 2)
+  out.put(0b00, 2)
+  bytes = sealed(out.finish())
+  if fall < 0 {
+    expect read(bytes, 2).cells == [32_767, 32_767]
+  } else {
+    expect read(bytes, 2) fails :damaged
+  }
+}

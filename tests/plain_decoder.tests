@@ -1,0 +1,137 @@
+// A slow decoder that shares no code with the real one. The writer and the real reader share their
+// rounding and their guesses, so a change to those would pass a round trip, and yet misread every
+// file that's already been sent.
+
+import soundings { Boat, Grid }
+import /src/samples { Sample }
+
+type Budget = Int where 8 <= it <= 300
+
+test "the decoder agrees with a plain one" (sample: Sample, budget: Budget) {
+  draft = max(soundings.controlling_depth(sample.survey(), sample.channel()), 1)
+  boats = [Boat { name: "deepest", draft }]
+
+  // The second budget is tight enough that it often takes a fairway.
+  for size in [budget, 8 + budget % 16] {
+    bytes = soundings.encode(sample.survey(), sample.channel(), boats, size).file
+    expect soundings.decode(bytes) == plain_decode(bytes)
+  }
+}
+
+data Area { x: Int, y: Int, width: Int, height: Int }
+data Surface { level: Int = 0, across: Int = 0, down: Int = 0 }
+type Decoder { bytes: List<u8>, position: Int = 8, depths: Map<(Int, Int), Int> = Map() }
+
+fn plain_decode(bytes: [u8]) -> Grid {
+  var decoder = Decoder { bytes }
+  width = decoder.unsigned(6) + 1
+  height = decoder.unsigned(6) + 1
+  whole = Area { x: 0, y: 0, width, height }
+  decoder.sloping(whole, Surface {}, false)
+  if decoder.flag() {
+    depth = decoder.unsigned(8)
+    decoder.flat(whole, depth)
+  }
+
+  Grid.filled_by(width, height, (x, y) => {
+    depth = try decoder.depths.get((x, y))
+    if depth < -32_767 { none } else { min(depth, 32_767) }
+  })
+}
+
+fn Decoder.sloping(edit self, area: Area, guess: Surface, was_surveyed: Bool) {
+  is_surveyed = was_surveyed or @flag()
+  var surface = guess
+  if @flag() {
+    surface.level += @signed()
+    surface.across = if area.width > 1 { guess.across + @signed() } else { 0 }
+    surface.down = if area.height > 1 { guess.down + @signed() } else { 0 }
+    @deepen(area, surface)
+  }
+
+  if area.width * area.height > 1 and @flag() {
+    for part in quarters(area) {
+      level = depth_of(surface, area, part.x + part.width / 2, part.y + part.height / 2)
+      @sloping(
+        part,
+        Surface {
+          level: level.clamp(-262_144, 262_144),
+          across: if part.width > 1 {
+            surface.across.floor_div(span(area.width) / span(part.width))
+          } else {
+            0
+          },
+          down: if part.height > 1 {
+            surface.down.floor_div(span(area.height) / span(part.height))
+          } else {
+            0
+          },
+        },
+        is_surveyed,
+      )
+    }
+  } else if not is_surveyed {
+    for cell in cells(area) { _ = @depths.swap_remove(cell) }
+  }
+}
+
+fn Decoder.flat(edit self, area: Area, level: Int) {
+  if not @flag() { return }
+  if area.width * area.height == 1 or @flag() { return @deepen(area, Surface { level }) }
+  for part in quarters(area) { @flat(part, level) }
+}
+
+fn Decoder.deepen(edit self, area: Area, surface: Surface) {
+  for (x, y) in cells(area) {
+    depth = depth_of(surface, area, x, y)
+    @depths[(x, y)] = max(@depths.get((x, y)) else depth, depth)
+  }
+}
+
+fn depth_of(surface: Surface, area: Area, x: Int, y: Int) -> Int {
+  across = (surface.across * (x - area.x - area.width / 2)).floor_div(span(area.width))
+  down = (surface.down * (y - area.y - area.height / 2)).floor_div(span(area.height))
+  surface.level + across + down
+}
+
+// Rounds up to a power of two.
+fn span(length: Int) -> Int {
+  var power = 1
+  while power < length { power *= 2 }
+  power
+}
+
+fn quarters(area: Area) -> List<Area> {
+  half = span(max(area.width, area.height)) / 2
+  [(0, 0), (half, 0), (0, half), (half, half)]
+    .map(((right, below)) => Area {
+      x: area.x + right,
+      y: area.y + below,
+      width: min(half, area.width - right),
+      height: min(half, area.height - below),
+    })
+    .filter(part => part.width > 0 and part.height > 0)
+}
+
+fn cells(area: Area) -> List<(Int, Int)> {
+  List.filled_by(area.width * area.height, i => (area.x + i % area.width, area.y + i / area.width))
+}
+
+fn Decoder.flag(edit self) -> Bool {
+  bit = (@bytes[@position / 8] >> (@position % 8)) & 1
+  @position += 1
+  bit == 1
+}
+
+fn Decoder.unsigned(edit self, order: Int) -> Int {
+  var width = order
+  while not @flag() { width += 1 }
+  var sum = 1 << width
+  for bit in 0..width { sum += Int(@flag()) << bit }
+  sum - (1 << order)
+}
+
+fn Decoder.signed(edit self) -> Int {
+  code = @unsigned(2)
+  if code % 2 == 1 { (code + 1) / 2 } else { -code / 2 }
+}
