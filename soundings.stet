@@ -40,7 +40,7 @@ EncodeError is Shown {
   }
 }
 
-// Compresses a survey into at most `budget` bytes.
+// Compresses a survey into at most `budget` bytes. Check `lost` before you send the file.
 pub fn encode(survey: Grid, channel: Channel, boats: [Boat], budget: Int) -> Encoded
     fails EncodeError {
   claim fails

@@ -13,6 +13,8 @@ import ./worth { Scale }
 
 // Returns the size in bytes of a file that shows nothing.
 pub fn smallest_size(survey: Grid) -> Int {
+  claim 8 <= result <= 17
+
   whole = Patch.whole(survey)
   (file.frame_size(whole) + flags_size(whole, false)).ceil_div(8)
 }

@@ -15,6 +15,8 @@ internal const unknown: i16 = -32_768
 pub type Grid { pub readonly width: Side, pub readonly height: Side, internal cells: List<i16> }
   where cells.size == width * height
 
+pub Grid is Equal
+
 // Returns a grid in which every cell is unknown.
 pub fn Grid.new(width: Side, height: Side) -> Grid {
   Grid { width, height, cells: List.filled(width * height, unknown) }
