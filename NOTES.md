@@ -14,3 +14,11 @@
 4. If my boat could get through on the survey and can't on the chart, it's named as lost. No other boat is.
 5. Nothing is spent on cosmetic detail while a passage is still lost, and later detail never closes one.
 6. A file that was damaged on the way is refused, and no file can crash the program that reads it.
+
+## Other rules
+- Every boat uses the same two ends, and both ends have to be deep enough for it. An end that's unsurveyed makes every boat `too_deep`, and isn't an error.
+- A boat that the survey itself stops gets none of the budget.
+- Boats are reported in the order given, repeats included. A draft is at least 1.
+- The same input always gives the same file. It can be a few bytes under its budget, since encoding stops at the first step that doesn't fit.
+- A fairway shows just the draft that it was made for, so a boat that draws a little more, and wasn't listed, may find the channel closed.
+- A larger budget doesn't always deepen every cell. Once there's just room to show the route in slopes, they replace the fairway and take bits from the rest of the chart.
