@@ -70,9 +70,7 @@ pub fn encode(survey: Grid, channel: Channel, boats: [Boat], budget: Int) -> Enc
   if budget < smallest_size(survey) { fail :budget_below(smallest_size(survey)) }
 
   surveyed_depth = controlling_depth(survey, channel)
-  var drafts =
-    boats.filter(boat => boat.draft <= surveyed_depth).map(boat => i16(boat.draft)).sorted()
-  drafts.dedup()
+  drafts = drafts_within(boats, surveyed_depth)
   bytes = compress(survey, channel, drafts, min(budget, 1 << 56))  // No list of bytes is longer.
 
   // The promises are checked, and the report is made, on what the receiver will really see.
@@ -86,6 +84,25 @@ pub fn encode(survey: Grid, channel: Channel, boats: [Boat], budget: Int) -> Enc
     lost: boats.filter(boat => charted_depth < boat.draft <= surveyed_depth),
     too_deep: boats.filter(boat => boat.draft > surveyed_depth),
   }
+}
+
+// Returns each draft that's no deeper than `depth`, once, in rising order. The claims leave
+// just one answer, so it can't depend on the order of the boats.
+fn drafts_within(boats: [Boat], depth: Int) -> List<i16> {
+  claim result.strictly_sorted((a, b) => a < b)
+  claim every draft in result {
+    draft <= depth and any boat in boats { boat.draft == draft }
+  }
+
+  claim every boat in boats {
+    if boat.draft <= depth {
+      any draft in result { boat.draft == draft }
+    }
+  }
+
+  var drafts = boats.filter(boat => boat.draft <= depth).map(boat => i16(boat.draft)).sorted()
+  drafts.dedup()
+  drafts
 }
 
 spec fn gets_through(boat: Boat, depths: Grid, channel: Channel) -> Bool {

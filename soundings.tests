@@ -1,4 +1,5 @@
-import ./src/samples { Sample, can_pass, corner_to_corner, drawn }
+import random
+import ./src/samples { River, Sample, can_pass, corner_to_corner, drawn }
 
 type Budget = Int where 8 <= it <= 400
 type SmallDraft = Int where 1 <= it <= 500
@@ -55,6 +56,22 @@ test "the budget is used up, unless the chart is exact" (
 
   // No step takes more than 14 bytes.
   expect encoded.file.size >= budget - 14 or decode(encoded.file) == sample.survey()
+}
+
+test "the order of the boats, and any repeats, make no difference to the file" (river: River) {
+  survey = river.survey()
+  rising = fleet(river.drafts())
+  var mixed = rising + rising, rng = random.new(river.seed)
+  rng.shuffle(edit mixed)
+
+  for budget in [14, 20, 30, 200] {
+    expected = encode(survey, river.channel(), rising, budget)
+    for boats in [rising.reversed(), mixed] {
+      encoded = encode(survey, river.channel(), boats, budget)
+      expect encoded.file == expected.file
+      expect encoded.lost == boats.filter(boat => expected.lost.has(boat))
+    }
+  }
 }
 
 test "an even slope takes one plane" {

@@ -19,9 +19,10 @@ pub fn smallest_size(survey: Grid) -> Int {
   (file.frame_size(whole) + flags_size(whole, false)).ceil_div(8)
 }
 
-// The drafts are those that can get through on the survey, in rising order with no repeats.
+// The drafts are those that can get through on the survey.
 pub fn compress(survey: Grid, channel: Channel, drafts: [i16], budget: Size) -> List<u8> {
   require budget >= smallest_size(survey)
+  proved require drafts.strictly_sorted((a, b) => a < b)
 
   whole = Patch.whole(survey)
   shoals = Pyramid.new(survey)

@@ -1,8 +1,8 @@
 // Grids for the other tests, and a plain model of where a boat can go.
 
 import random
-import ./grid { Cell, Grid }
-import ./passage { Channel }
+import ./grid { Cell, Depth, Grid }
+import ./passage { Channel, controlling_depth }
 
 // Reads a map with a row on each line. A digit is that many hundreds, and a dot is unsurveyed.
 pub fn drawn(map: Str) -> Grid {
@@ -49,4 +49,43 @@ pub fn can_pass(grid: Grid, channel: Channel, draft: Int) -> Bool {
   }
 
   reached.has((channel.to.x, channel.to.y))
+}
+
+pub type RiverLength = Int where 16 <= it <= 64
+pub type RiverBreadth = Int where 8 <= it <= 32
+
+// A winding river with a bar across it, and several boats that it lets through. Unlike a Sample's,
+// its route is long, so there's a wide range of budgets at which only some of the boats are served.
+pub data River { length: RiverLength, breadth: RiverBreadth, seed: u32 }
+
+pub fn River.survey(self) -> Grid {
+  var rng = random.new(@seed)
+  bar = rng.below(@length)
+  noise = rng.between(1, 80)
+  gaps = [0.0, 0.0, 0.03][rng.below(3)]
+  Grid.filled_by(@length, @breadth, (x, y) => {
+    off_middle = (F64(y) - @middle(x)).abs()
+    across = off_middle / (0.5 * F64(@breadth))
+    if across > 1.0 or (off_middle > 2.5 and rng.chance(gaps)) { return none }
+    bed = min(600, 350 + 30 * (x - bar).abs())
+    Depth.of((F64(bed) * (1.0 - across)).to_int_clamped(0, 600) + rng.below(noise))
+  })
+}
+
+pub fn River.channel(self) -> Channel {
+  Channel { from: @midstream(0), to: @midstream(@length - 1) }
+}
+
+fn River.midstream(self, x: Int) -> Cell { Cell { x, y: @middle(x).to_int_clamped(0, @breadth) } }
+
+fn River.middle(self, x: Int) -> F64 {
+  F64(@breadth) * (0.5 + 0.25 * (F64(x) / F64(3 + @seed % 11)).sin())
+}
+
+// Returns two to five drafts that can get through, in rising order with no repeats.
+pub fn River.drafts(self) -> List<Int> {
+  var rng = random.stream(@seed, 1)
+  deepest = controlling_depth(@survey(), @channel())
+  count = rng.between(2, 5)
+  List.filled_by(count, i => deepest * (i + 1) / count - rng.below(deepest / count))
 }
