@@ -144,6 +144,19 @@ test "a budget that's too tight for slopes keeps the passage as a flat fairway" 
   expect controlling_depth(decode(encoded.file), along_the_cut) == 205
 }
 
+test "what's left after a fairway that serves every boat goes to the lake" {
+  survey = cut_and_lake()
+  var water = 0
+  for budget in [35, 45, 64] {
+    chart = decode(encode(survey, along_the_cut, fleet([200, 205]), budget).file)
+
+    // No sounding is 205, so this is the fairway.
+    expect controlling_depth(chart, along_the_cut) == 205
+    expect lake_water(chart) > water
+    water = lake_water(chart)
+  }
+}
+
 test "while the cut is closed, the lake gets nothing" {
   survey = cut_and_lake()
   for budget in 8..40 {
@@ -161,6 +174,43 @@ test "if only some boats can be served, the deepest that fits is" {
   channel = Channel { from: Cell { x: 0, y: 0 }, to: Cell { x: 0, y: 30 } }
   encoded = encode(survey, channel, fleet([400, 100, 201, 200, 401]), 20)
   expect encoded.lost == fleet([400, 201]) and encoded.too_deep == fleet([401])
+}
+
+test "a boat that the slopes let through isn't given a fairway" {
+  // At these budgets the slopes show the banks, which are just deep enough for the first boat.
+  survey = cut_and_lake()
+  for budget in 15..29 {
+    encoded = encode(survey, along_the_cut, fleet([190, 200]), budget)
+    expect encoded.lost == fleet([200])
+    expect encoded.file == encode(survey, along_the_cut, fleet([200]), budget).file
+  }
+}
+
+test "a lost boat only gives up bits to a fairway that opens another's passage" (river: River) {
+  survey = river.survey()
+  channel = river.channel()
+  boats = fleet(river.drafts())
+  for budget in 8..100 {
+    // If the deepest boat is lost even when it's alone, that file is all slopes.
+    alone = encode(survey, channel, boats.last_items(1), budget)
+    if alone.lost == [] { break }
+
+    slopes = decode(alone.file)
+    together = encode(survey, channel, boats, budget)
+    lost_by_slopes = boats.count(boat => not can_pass(slopes, channel, boat.draft))
+    expect together.file == alone.file or together.lost.size < lost_by_slopes
+  }
+}
+
+test "a boat that's too deep for the survey gets none of the budget" (
+  river: River,
+  budget: Budget,
+) {
+  survey = river.survey()
+  boats = fleet(river.drafts())
+  too_deep = fleet([controlling_depth(survey, river.channel()) + 1, 32_768])
+  expect encode(survey, river.channel(), too_deep + boats, budget).file
+    == encode(survey, river.channel(), boats, budget).file
 }
 
 test "a refusal says what to change" {

@@ -63,12 +63,16 @@ pub fn River.survey(self) -> Grid {
   bar = rng.below(@length)
   noise = rng.between(1, 80)
   gaps = [0.0, 0.0, 0.03][rng.below(3)]
+
+  // In a flood the banks are under water too, so a few slopes let the shallower boats through.
+  is_flooded = rng.chance(0.5)
   Grid.filled_by(@length, @breadth, (x, y) => {
     off_middle = (F64(y) - @middle(x)).abs()
     across = off_middle / (0.5 * F64(@breadth))
-    if across > 1.0 or (off_middle > 2.5 and rng.chance(gaps)) { return none }
+    if (across > 1.0 and not is_flooded) or (off_middle > 2.5 and rng.chance(gaps)) { return none }
     bed = min(600, 350 + 30 * (x - bar).abs())
-    Depth.of((F64(bed) * (1.0 - across)).to_int_clamped(0, 600) + rng.below(noise))
+    depth = (F64(bed) * (1.0 - across)).to_int_clamped(0, 600) + rng.below(noise)
+    Depth.of(if is_flooded { depth + 500 } else { depth })
   })
 }
 
