@@ -21,4 +21,4 @@
 - Boats are reported in the order given, repeats included. A draft is at least 1.
 - The same input always gives the same file. It can be a few bytes under its budget, since encoding stops at the first step that doesn't fit.
 - A fairway shows just the draft that it was made for, so a boat that draws a little more, and wasn't listed, may find the channel closed.
-- A larger budget doesn't always deepen every cell. Once there's just room to show the route in slopes, they replace the fairway and take bits from the rest of the chart.
+- A larger budget never loses a boat that a smaller one kept, but it doesn't always deepen every cell. Once there's just room to show the route in slopes, they replace the fairway and take bits from the rest of the chart.

@@ -38,8 +38,8 @@ pub fn compress(survey: Grid, channel: Channel, drafts: [i16], budget: Size) -> 
   // There isn't room to show the route in slopes. Start again with a fairway, if one can let more
   // boats through, and leave what's over to the boats that are deeper still.
   charted_depth = controlling_depth(read_back(bytes, survey), channel)
-  lost = drafts[drafts.partition_point(draft => draft <= charted_depth)..]
-  flats = deepest_fairway(shoals, channel, lost, bits - flags_size(whole, false)) else return bytes
+  flats = deepest_fairway(shoals, channel, drafts, charted_depth, bits - flags_size(whole, false))
+    else return bytes
   still_blocked = if flats.depth == drafts.last() { none } else { way }
   file.write(
     whole,
@@ -53,18 +53,28 @@ pub fn read_back(bytes: [u8], survey: Grid) -> Grid {
   file.read(bytes, survey.cells.size) catch e { panic("the encoder can't read its own file: {e}") }
 }
 
-// Returns a fairway that fits, for the deepest of the drafts that it can. A shallower draft has
-// more water to choose from and so is nearly always cheaper, which lets this bisect.
-fn deepest_fairway(shoals: Pyramid, channel: Channel, drafts: [i16], bits: Int) -> Fairway? {
+// Returns a fairway that fits, for the deepest of the drafts beyond `charted_depth` that it can. A
+// shallower draft has more water to choose from and so is nearly always cheaper, which lets this
+// bisect.
+//
+// The drafts within `charted_depth` stay in the search, and count as fitting. So every budget tries
+// the same drafts until one fits that didn't before, and a larger one can't settle for less.
+fn deepest_fairway(
+  shoals: Pyramid,
+  channel: Channel,
+  drafts: [i16],
+  charted_depth: Int,
+  bits: Int,
+) -> Fairway? {
+  claim if result is some(flats) { flats.depth > charted_depth and drafts.has(flats.depth) }
+
   var best: Fairway? = none
   var low = 0, high = drafts.size, tried = drafts.size - 1
   while low < high {
-    flats = Fairway {
-      depth: drafts[tried],
-      squares: route_for(shoals, channel, drafts[tried]).squares,
-    }
-
-    if flats.bit_count(Patch.whole(shoals.survey)) <= bits {
+    draft = drafts[tried]
+    if draft <= charted_depth {
+      low = tried + 1
+    } else if fairway_within(shoals, channel, draft, bits) is some(flats) {
       best = flats
       low = tried + 1
     } else {
@@ -75,6 +85,12 @@ fn deepest_fairway(shoals: Pyramid, channel: Channel, drafts: [i16], bits: Int) 
   }
 
   best
+}
+
+// Returns none if the draft's fairway takes more than `bits`.
+fn fairway_within(shoals: Pyramid, channel: Channel, draft: i16, bits: Int) -> Fairway? {
+  flats = Fairway { depth: draft, squares: route_for(shoals, channel, draft).squares }
+  if flats.bit_count(Patch.whole(shoals.survey)) <= bits { flats } else { none }
 }
 
 fn route_for(shoals: Pyramid, channel: Channel, draft: i16) -> Route {

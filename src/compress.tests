@@ -22,8 +22,8 @@ test "the search settles on the deepest fairway that fits" {
   fitting = each(drafts)
   flats = Fairway { depth: fitting, squares: route_for(shoals, channel, fitting).squares }
   bits = flats.bit_count(Patch.whole(survey))
-  expect deepest_fairway(shoals, channel, drafts, bits) is some(found)
+  expect deepest_fairway(shoals, channel, drafts, 0, bits) is some(found)
     and found.depth >= fitting
     and found.bit_count(Patch.whole(survey)) <= bits
-  expect deepest_fairway(shoals, channel, drafts, 10) is none
+  expect deepest_fairway(shoals, channel, drafts, 0, 10) is none
 }
