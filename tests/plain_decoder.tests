@@ -14,35 +14,52 @@ test "the decoder agrees with a plain one" (sample: Sample, budget: Budget) {
   // The second budget is tight enough that it often takes a fairway.
   for size in [budget, 8 + budget % 16] {
     bytes = soundings.encode(sample.survey(), sample.channel(), boats, size).file
-    expect soundings.decode(bytes) == plain_decode(bytes)
+    expect soundings.decode(bytes) == plain_decode(bytes).chart
   }
 }
 
 data Area { x: Int, y: Int, width: Int, height: Int }
 data Surface { level: Int = 0, across: Int = 0, down: Int = 0 }
-type Decoder { bytes: List<u8>, position: Int = 8, depths: Map<(Int, Int), Int> = Map() }
 
-fn plain_decode(bytes: [u8]) -> Grid {
+// A plane or a split. `shown` has each cell of its patch, and what the planes showed before it.
+pub data Step { is_surveyed: Bool, shown: Map<(Int, Int), Int> }
+
+pub data Contents { chart: Grid, steps: List<Step>, fairway_depth: Int? }
+
+type Decoder {
+  bytes: List<u8>,
+  position: Int = 8,
+  depths: Map<(Int, Int), Int> = Map(),
+  steps: List<Step> = [],
+}
+
+pub fn plain_decode(bytes: [u8]) -> Contents {
   var decoder = Decoder { bytes }
   width = decoder.unsigned(6) + 1
   height = decoder.unsigned(6) + 1
   whole = Area { x: 0, y: 0, width, height }
   decoder.sloping(whole, Surface {}, false)
-  if decoder.flag() {
-    depth = decoder.unsigned(8)
-    decoder.flat(whole, depth)
-  }
+  fairway_depth = if decoder.flag() { decoder.unsigned(8) } else { none }
+  if fairway_depth is some(depth) { decoder.flat(whole, depth) }
 
-  Grid.filled_by(width, height, (x, y) => {
+  chart = Grid.filled_by(width, height, (x, y) => {
     depth = try decoder.depths.get((x, y))
     if depth < -32_767 { none } else { min(depth, 32_767) }
   })
+
+  Contents { chart, steps: decoder.steps, fairway_depth }
+}
+
+fn Decoder.note_step(edit self, area: Area, is_surveyed: Bool) {
+  shown = Map.of(cells(area), cell => (cell, @depths.get(cell) else 0))
+  @steps.push(Step { is_surveyed, shown })
 }
 
 fn Decoder.sloping(edit self, area: Area, guess: Surface, was_surveyed: Bool) {
   is_surveyed = was_surveyed or @flag()
   var surface = guess
   if @flag() {
+    @note_step(area, is_surveyed)
     surface.level += @signed()
     surface.across = if area.width > 1 { guess.across + @signed() } else { 0 }
     surface.down = if area.height > 1 { guess.down + @signed() } else { 0 }
@@ -50,6 +67,7 @@ fn Decoder.sloping(edit self, area: Area, guess: Surface, was_surveyed: Bool) {
   }
 
   if area.width * area.height > 1 and @flag() {
+    @note_step(area, is_surveyed)
     for part in quarters(area) {
       level = depth_of(surface, area, part.x + part.width / 2, part.y + part.height / 2)
       @sloping(

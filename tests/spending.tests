@@ -1,0 +1,74 @@
+// Rule 5, judged by what the plain decoder finds in the files that `encode` returns.
+
+import soundings { Boat, Channel, Grid }
+import /src/pyramid { Pyramid }
+import /src/route { find_route }
+import /src/samples { River, Sample, can_pass }
+import ./plain_decoder { plain_decode }
+
+type Spare = Int where 0 <= it <= 12
+
+// While a boat is lost, each step has to be in a patch that hides part of the deepest boat's route,
+// and a fairway has to get a boat through.
+fn expect_nothing_cosmetic(survey: Grid, channel: Channel, drafts: [Int], budget: Int) {
+  boats = drafts.map(draft => Boat { name: "draws {draft}", draft })
+  encoded = soundings.encode(survey, channel, boats, budget)
+  if encoded.lost == [] { return }
+
+  deepest = drafts.max() else panic("a boat is lost, so there is one")
+  route = find_route(Pyramid.new(survey), channel, i16(deepest)) else panic("no route")
+  contents = plain_decode(encoded.file)
+  for step in contents.steps {
+    shown = route.cells.filter_map(cell => step.shown.get((cell.x, cell.y)))
+    expect shown.any(depth => depth < deepest or not step.is_surveyed)
+  }
+
+  if contents.fairway_depth is some(depth) {
+    expect drafts.has(depth) and can_pass(contents.chart, channel, depth)
+  }
+}
+
+test "on a river, nothing is spent on cosmetic detail while a boat is lost" (
+  river: River,
+  spare: Spare,
+) {
+  for budget in [10 + spare, 23 + spare, 36 + spare] {
+    expect_nothing_cosmetic(river.survey(), river.channel(), river.drafts(), budget)
+  }
+}
+
+test "on any bed, nothing is spent on cosmetic detail while a boat is lost" (
+  sample: Sample,
+  spare: Spare,
+) {
+  deepest = soundings.controlling_depth(sample.survey(), sample.channel())
+  if deepest == 0 { return }
+  drafts = [deepest.ceil_div(2), deepest, 1]
+  for budget in [8 + spare, 21 + spare] {
+    expect_nothing_cosmetic(sample.survey(), sample.channel(), drafts, budget)
+  }
+}
+
+test "what's left after a shallower boat's fairway goes to the lost boat's route" {
+  // A lake takes the lower half. Above it, a shelf is crossed by a trench that winds too much to
+  // show. A shallow boat can go straight down the shelf's first four columns.
+  survey = Grid.filled_by(32, 32, (x, y) => {
+    if y >= 16 {
+      2000
+    } else if y % 2 == 0 or x == (if y % 4 == 1 { 31 } else { 0 }) {
+      900
+    } else if x < 4 {
+      200
+    } else {
+      0
+    }
+  })
+
+  channel = Channel { from: soundings.Cell { x: 0, y: 0 }, to: soundings.Cell { x: 0, y: 14 } }
+  boats = [Boat { name: "Wren", draft: 200 }, Boat { name: "Ox", draft: 900 }]
+  encoded = soundings.encode(survey, channel, boats, 40)
+  contents = plain_decode(encoded.file)
+  expect encoded.lost == boats[1..] and contents.fairway_depth == 200
+  expect contents.steps.size > 10
+  expect_nothing_cosmetic(survey, channel, [200, 900], 40)
+}
