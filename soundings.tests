@@ -1,5 +1,5 @@
 import random
-import ./src/samples { River, Sample, can_pass, corner_to_corner, drawn }
+import ./src/samples { River, Sample, can_pass, corner_to_corner, drawn, is_within }
 
 type Budget = Int where 8 <= it <= 400
 type SmallDraft = Int where 1 <= it <= 500
@@ -8,19 +8,6 @@ type Drafts = List<SmallDraft> where it.size <= 4
 const plenty = Int.max_value()
 
 fn fleet(drafts: [Int]) -> List<Boat> { drafts.map(draft => Boat { name: "draws {draft}", draft }) }
-
-// Whether no cell of one grid has water that the other lacks, going by `at` alone.
-fn is_within(chart: Grid, other: Grid) -> Bool {
-  for y in 0..other.height {
-    for x in 0..other.width {
-      if chart.at(x, y) is some(shown) and shown > (other.at(x, y) else return false) {
-        return false
-      }
-    }
-  }
-
-  chart.width == other.width and chart.height == other.height
-}
 
 test "the file fits, errs shallow, and names just the boats that it stops" (
   sample: Sample,

@@ -1,7 +1,7 @@
 // Grids for the other tests, and a plain model of where a boat can go.
 
 import random
-import ./grid { Cell, Depth, Grid }
+import ./grid { Cell, Depth, Grid, Side }
 import ./passage { Channel, controlling_depth }
 
 // Reads a map with a row on each line. A digit is that many hundreds, and a dot is unsurveyed.
@@ -10,32 +10,60 @@ pub fn drawn(map: Str) -> Grid {
   Grid.filled_by(rows[0].size, rows.size, (x, y) => 100 * (try rows[y][x].to_digit(10)))
 }
 
-pub type Bed = sloping | rough | holed | extreme
+pub type Bed = sloping | rough | holed | extreme | steep | stepped
 pub type SmallSide = Int where 1 <= it <= 24
 
 // What a generated test needs for a small survey and a channel in it.
 pub data Sample { bed: Bed, width: SmallSide, height: SmallSide, seed: u32 }
 
-pub fn Sample.survey(self) -> Grid {
-  var rng = random.new(@seed)
+pub fn Sample.survey(self) -> Grid { @bed.survey(@width, @height, @seed) }
+
+pub fn Sample.channel(self) -> Channel { any_channel(@width, @height, @seed) }
+
+pub fn Bed.survey(self, width: Side, height: Side, seed: u32) -> Grid {
+  var rng = random.new(seed)
   across = rng.between(-9, 9)
   down = rng.between(-9, 9)
-  Grid.filled_by(@width, @height, (x, y) => match @bed {
-    :sloping => 300 + across * x + down * y + rng.below(6)
+  Grid.filled_by(width, height, (x, y) => match self {
+    :sloping => in_range(300 + across * x + down * y + rng.below(6))
     :rough => rng.between(-50, 600)
-    :holed => if rng.chance(0.15) { none } else { 300 + across * x + rng.below(200) }
+    :holed => if rng.chance(0.15) { none } else { in_range(300 + across * x + rng.below(200)) }
     :extreme => [-32_767, 0, 1, 32_766, 32_767, 32_767, 32_767].get(rng.below(8))
+    // It ends where it runs out of the range of depths, so its planes do too.
+    :steep => Depth.of(
+      16_000 + 9000 * across * (x - width / 2) / width + 9000 * down * (y - height / 2) / height
+    )
+    // Level blocks of any depth, or none, whose edges don't line up with the patches'.
+    :stepped => {
+      var block = random.stream(seed, 2 + x / (12 + across) + width * (y / (12 + down)))
+      Depth.of(if block.chance(0.1) { block.between(-65_535, 0) } else { block.below(32_768) })
+    }
   })
 }
 
-pub fn Sample.channel(self) -> Channel {
-  var rng = random.stream(@seed, 1)
-  from = Cell { x: rng.below(@width), y: rng.below(@height) }
-  Channel { from, to: Cell { x: rng.below(@width), y: rng.below(@height) } }
+fn in_range(depth: Int) -> Depth { depth.clamp(-32_767, 32_767) }
+
+pub fn any_channel(width: Side, height: Side, seed: u32) -> Channel {
+  var rng = random.stream(seed, 1)
+  from = Cell { x: rng.below(width), y: rng.below(height) }
+  Channel { from, to: Cell { x: rng.below(width), y: rng.below(height) } }
 }
 
 pub fn corner_to_corner(grid: Grid) -> Channel {
   Channel { from: Cell { x: 0, y: 0 }, to: Cell { x: grid.width - 1, y: grid.height - 1 } }
+}
+
+// Whether no cell of one grid has water that the other lacks, going by `at` alone.
+pub fn is_within(chart: Grid, other: Grid) -> Bool {
+  for y in 0..other.height {
+    for x in 0..other.width {
+      if chart.at(x, y) is some(shown) and shown > (other.at(x, y) else return false) {
+        return false
+      }
+    }
+  }
+
+  chart.width == other.width and chart.height == other.height
 }
 
 // The model, which tries every step from every cell that the boat can reach.

@@ -33,7 +33,8 @@ type Decoder {
   steps: List<Step> = [],
 }
 
-pub fn plain_decode(bytes: [u8]) -> Contents {
+// It trusts its input. Taking a List keeps `stet test` from giving it damaged files.
+pub fn plain_decode(bytes: List<u8>) -> Contents {
   var decoder = Decoder { bytes }
   width = decoder.unsigned(6) + 1
   height = decoder.unsigned(6) + 1

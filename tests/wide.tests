@@ -1,0 +1,58 @@
+// `encode` panics rather than return a file that breaks rules 1 to 3, so its claims would hold if
+// it never returned one. These show that it does, on larger grids than a Sample's.
+
+import random
+import soundings { Boat, Side }
+import /src/samples { Bed, any_channel, can_pass, is_within }
+import ./plain_decoder { plain_decode }
+
+type WideSide = Int where 25 <= it <= 100
+
+// Encodes a survey at a budget of each size, from a blank chart to an exact one.
+fn expect_good_files(bed: Bed, width: Side, height: Side, seed: u32) {
+  survey = bed.survey(width, height, seed)
+  channel = any_channel(width, height, seed)
+  deepest = soundings.controlling_depth(survey, channel)
+  drafts = [deepest + 1, deepest, deepest / 2, 1].filter(draft => draft > 0)
+  boats = drafts.map(draft => Boat { name: "draws {draft}", draft })
+  passing = boats.filter(boat => can_pass(survey, channel, boat.draft))
+  expect passing == boats.filter(boat => boat.draft <= deepest)
+
+  var rng = random.stream(seed, 0)
+  for budget in [rng.between(12, 40), rng.between(40, 400), rng.between(400, 4000)] {
+    encoded = soundings.encode(survey, channel, boats, budget)
+    chart = soundings.decode(encoded.file)
+    expect encoded.file.size <= budget
+    expect encoded.file.size >= budget - 14 or chart == survey
+    expect is_within(chart, survey)
+    expect encoded.lost == passing.filter(boat => not can_pass(chart, channel, boat.draft))
+  }
+
+  expect soundings.decode(soundings.encode(survey, channel, boats, 1 << 30).file) == survey
+}
+
+test "a wide survey of any shape gives a good file" (
+  bed: Bed,
+  width: WideSide,
+  height: WideSide,
+  seed: u32,
+) {
+  expect_good_files(bed, width, height, seed)
+}
+
+test "so does a side that's just over or under a power of two" {
+  set_time_limit(120s)
+  (long, short) =
+    each((513, 255), (129, 127), (257, 33), (1023, 5), (1025, 9), (4097, 2), (8191, 1))
+  (width, height) = each((long, short), (short, long))
+  expect_good_files(each(Bed.all), width, height, u32(width))
+}
+
+test "the decoder agrees with a plain one on a wide chart" {
+  (width, height) = each((129, 65), (3, 1025), (2049, 2))
+  survey = each(Bed.all).survey(width, height, 1)
+  channel = any_channel(width, height, 1)
+  boat = Boat { name: "deepest", draft: max(soundings.controlling_depth(survey, channel), 1) }
+  bytes = soundings.encode(survey, channel, [boat], each(30, 1000)).file
+  expect soundings.decode(bytes) == plain_decode(bytes).chart
+}
