@@ -1,25 +1,65 @@
 // Works out which boats can get from one end of a channel to the other.
 
+part flood_proof
+
 import ./grid { Cell, Grid, unknown }
 
 // The two ends of a channel.
 pub data Channel { from: Cell, to: Cell }
 
-// Returns the deepest draft that can get through, or 0 if no boat can. A boat moves between cells
-// that share a side, and each has to be at least as deep as its draft.
+// The cells that a boat goes through, in order.
+pub spec data Trip { cells: List<Cell> }
+
+// A boat moves between cells that share a side, and each has to be at least as deep as its draft.
+pub spec fn Trip.is_possible(self, grid: Grid, draft: Int) -> Bool {
+  (every cell in @cells { grid.at(cell.x, cell.y) is some(depth) and depth >= draft })
+    and every i in 1..@cells.size {
+      (@cells[i].x - @cells[i - 1].x).abs() + (@cells[i].y - @cells[i - 1].y).abs() == 1
+    }
+}
+
+pub spec fn is_open(grid: Grid, channel: Channel, draft: Int) -> Bool {
+  any trip: Trip {
+    trip.is_possible(grid, draft)
+      and trip.cells.first() == channel.from
+      and trip.cells.last() == channel.to
+  }
+}
+
+// Returns the deepest draft that can get through, or 0 if no boat can.
 //
 // This floods outward from one end, deepest water first, so one pass answers for every boat.
 pub fn controlling_depth(grid: Grid, channel: Channel) -> Int {
+  claim 0 <= result <= 32_767
+  claim result == 0 or is_open(grid, channel, result)
+
   Channel { from, to } = channel
   deepest = min(grid.at(from.x, from.y) else return 0, grid.at(to.x, to.y) else return 0)
   if deepest <= 0 { return 0 }
 
-  var flood = Flood { unvisited: grid, waiting: List.filled(deepest + 1, List<Spot>()) }
+  var flood = Flood {
+    unvisited: grid,
+    waiting: List.filled(deepest + 1, List<Spot>()),
+    source: proof_only(Source { grid, from }),
+  }
+
   flood.waiting[deepest].push(Spot { x: u32(from.x), y: u32(from.y) })
+  proof starts_out(flood.source, deepest)
   for draft in reverse 1..deepest + 1 {
+    invariant flood.source == Source { grid, from } and flood.waiting.size == deepest + 1
+    invariant draft == 1 or flood.is_sound(draft - 1)
+    invariant stored(flood.unvisited, to.x, to.y) > 0
+
     while flood.waiting[draft].pop() is some(spot) {
+      invariant flood.source == Source { grid, from } and flood.waiting.size == deepest + 1
+      invariant flood.is_sound(draft)
+      invariant stored(flood.unvisited, to.x, to.y) > 0
+
       flood.fill_run(Int(spot.x), Int(spot.y), i16(draft))
-      if flood.unvisited.at(to.x, to.y) is none { return draft }
+      if flood.unvisited.at(to.x, to.y) is none {
+        proof arrives(grid, channel, draft)
+        return draft
+      }
     }
   }
 
@@ -34,30 +74,56 @@ type Flood {
   unvisited: Grid,
   // The cells beside the flood, listed under the draft at which it will spread to them.
   waiting: List<List<Spot>>,
+  source: ProofOnly<Source>,
 }
 
 // Floods as much of a row as the draft can reach from one cell, and queues the cells around that.
 fn Flood.fill_run(edit self, x: Int, y: Int, draft: i16) {
-  width = @unvisited.width
-  edit row = @unvisited.cells[y * width..(y + 1) * width]
-  if row[x] < draft { return }
+  proved require @is_sound(draft) and reaches(@source, x, y, draft)
+  claim @source == old @source and @waiting.size == old @waiting.size
+  claim @is_sound(draft)
 
+  proof is_deep_there(@source, x, y, draft)
+  if @unvisited.stored_at(x, y) < draft { return }
+
+  (start, end) = take_run(edit @unvisited, x, y, draft)
+  if start > 0 { @queue(start - 1, start, y, draft) }
+  if end < @unvisited.width { @queue(end, end + 1, y, draft) }
+  if y > 0 { @queue(start, end, y - 1, draft) }
+  if y + 1 < @unvisited.height { @queue(start, end, y + 1, draft) }
+
+  spec run = Run { start, end, y, draft }
+  prove has_spread(old self, self, run)
+  proof stays_sound(old self, self, run, x)
+}
+
+// Makes the longest run of deep cells around one unknown, and returns where it starts and ends.
+inline fn take_run(edit grid: Grid, x: Int, y: Int, draft: i16) -> (Int, Int) {
+  proved require draft > 0 and stored(grid, x, y) >= draft
+  claim 0 <= result.0 <= x < result.1 <= grid.width
+  claim is_taken(old grid, grid, Run { start: result.0, end: result.1, y, draft })
+
+  width = grid.width
+  edit row = grid.cells[y * width..(y + 1) * width]
   var start = x, end = x + 1
   while start > 0 and row[start - 1] >= draft { start -= 1 }
   while end < width and row[end] >= draft { end += 1 }
   row[start..end].fill(unknown)
-
-  if start > 0 { @queue(start - 1, start, y, draft) }
-  if end < width { @queue(end, end + 1, y, draft) }
-  if y > 0 { @queue(start, end, y - 1, draft) }
-  if y + 1 < @unvisited.height { @queue(start, end, y + 1, draft) }
+  (start, end)
 }
 
 // Queues the water in part of a row. One cell stands for each run that's deep enough already.
 inline fn Flood.queue(edit self, start: Int, end: Int, y: Int, draft: i16) {
+  proved require 0 <= start <= end <= @unvisited.width and 0 <= y < @unvisited.height
+  proved require 0 < draft < @waiting.size
+  claim @unvisited == old @unvisited and @source == old @source
+  claim only_adds(old @waiting, @waiting, @unvisited, Run { start, end, y, draft })
+
   row_start = y * @unvisited.width
   var is_in_run = false
   for i, depth in @unvisited.cells[row_start + start..row_start + end] {
+    invariant only_adds(old @waiting, @waiting, @unvisited, Run { start, end, y, draft })
+
     is_deep_enough = depth >= draft
     if depth > 0 and not (is_deep_enough and is_in_run) {
       @waiting[min(depth, draft)].push(Spot { x: u32(start + i), y: u32(y) })

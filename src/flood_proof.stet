@@ -1,0 +1,181 @@
+// Why the flood finds the controlling depth.
+
+part of passage
+
+// The grid as it was before the flood, and the cell where that began.
+data Source { grid: Grid, from: Cell }
+
+// What a grid stores for a cell, which is `unknown` outside it.
+spec fn stored(grid: Grid, x: Int, y: Int) -> Int {
+  if 0 <= x < grid.width and 0 <= y < grid.height {
+    grid.cells[y * grid.width + x]
+  } else {
+    unknown
+  }
+}
+
+proof fn stored_is_depth(grid: Grid, cell: Cell) {
+  claim stored(grid, cell.x, cell.y) == (grid.at(cell.x, cell.y) else unknown)
+}
+
+spec fn Trip.joins(self, source: Source, x: Int, y: Int, draft: Int) -> Bool {
+  @is_possible(source.grid, draft)
+    and @cells.first() == source.from
+    and @cells.last() is some(end)
+    and end.x == x
+    and end.y == y
+}
+
+// Whether a boat can get from the source to a cell.
+spec fn reaches(source: Source, x: Int, y: Int, draft: Int) -> Bool {
+  opaque
+
+  any trip: Trip { trip.joins(source, x, y, draft) }
+}
+
+proof fn is_deep_there(source: Source, x: Int, y: Int, draft: Int) {
+  require reaches(source, x, y, draft)
+  claim stored(source.grid, x, y) >= draft
+
+  prove every trip: Trip {
+    if trip.joins(source, x, y, draft) { stored(source.grid, x, y) >= draft }
+  } by {
+    end = trip.cells[trip.cells.size - 1]
+    prove source.grid.at(end.x, end.y) is some(depth) and depth >= draft
+    stored_is_depth(source.grid, end)
+  }
+}
+
+proof fn starts_out(source: Source, draft: Int) {
+  require 0 < draft <= stored(source.grid, source.from.x, source.from.y)
+  claim reaches(source, source.from.x, source.from.y, draft)
+
+  prove Trip { cells: [source.from] }.joins(source, source.from.x, source.from.y, draft)
+}
+
+proof fn arrives(grid: Grid, channel: Channel, draft: Int) {
+  claim is_open(grid, channel, draft)
+    == reaches(Source { grid, from: channel.from }, channel.to.x, channel.to.y, draft)
+}
+
+proof fn shallower_reaches(source: Source, x: Int, y: Int, draft: Int, shallower: Int) {
+  require reaches(source, x, y, draft), shallower <= draft
+  claim reaches(source, x, y, shallower)
+
+  prove every trip: Trip {
+    if trip.joins(source, x, y, draft) { trip.joins(source, x, y, shallower) }
+  }
+}
+
+proof fn steps_to(source: Source, x: Int, y: Int, next_x: Int, next_y: Int, draft: Int) {
+  require reaches(source, x, y, draft), (next_x - x).abs() + (next_y - y).abs() == 1
+  require 0 < draft <= stored(source.grid, next_x, next_y)
+  claim reaches(source, next_x, next_y, draft)
+
+  next = Cell { x: next_x, y: next_y }
+  prove every trip: Trip {
+    if trip.joins(source, x, y, draft) {
+      Trip { cells: trip.cells + [next] }.joins(source, next_x, next_y, draft)
+    }
+  }
+}
+
+// Part of a row, and the draft that the flood is working on.
+spec data Run { start: Int, end: Int, y: Int, draft: Int }
+
+spec fn Run.has(self, x: Int, y: Int) -> Bool { @start <= x < @end and y == @y }
+
+spec fn Run.is_beside(self, x: Int, y: Int) -> Bool {
+  (y == @y and (x == @start - 1 or x == @end)) or (@start <= x < @end and (y - @y).abs() == 1)
+}
+
+proof fn reaches_along(source: Source, run: Run, x: Int, to: Int) {
+  require run.draft > 0, run.has(x, run.y), run.has(to, run.y), reaches(source, x, run.y, run.draft)
+  require every at in run.start..run.end { stored(source.grid, at, run.y) >= run.draft }
+  claim reaches(source, to, run.y, run.draft)
+  decreases (to - x).abs()
+
+  if to != x {
+    nearer = if to > x { to - 1 } else { to + 1 }
+    reaches_along(source, run, x, nearer)
+    steps_to(source, nearer, run.y, to, run.y, run.draft)
+  }
+}
+
+// The run was deep all along and could be no longer. It's now unknown, and nothing else changed.
+spec fn is_taken(before: Grid, after: Grid, run: Run) -> Bool {
+  after.width == before.width
+    and after.height == before.height
+    and stored(before, run.start - 1, run.y) < run.draft
+    and stored(before, run.end, run.y) < run.draft
+    and (every x in run.start..run.end { stored(before, x, run.y) >= run.draft })
+    and every y in 0..before.height {
+      every x in 0..before.width {
+        stored(after, x, y) == if run.has(x, y) { unknown } else { stored(before, x, y) }
+      }
+    }
+}
+
+// Each new spot is in the run, and waits for the right draft.
+spec fn only_adds(before: [List<Spot>], after: [List<Spot>], grid: Grid, run: Run) -> Bool {
+  after.size == before.size and every level in 0..after.size {
+    every spot in after[level] {
+      before[level].has(spot)
+        or (run.has(spot.x, spot.y) and level == min(stored(grid, spot.x, spot.y), run.draft))
+    }
+  }
+}
+
+// What `fill_run` does.
+spec fn has_spread(before: Flood, after: Flood, run: Run) -> Bool {
+  after.source == before.source
+    and is_taken(before.unvisited, after.unvisited, run)
+    and after.waiting.size == before.waiting.size
+    and every level in 0..after.waiting.size {
+      every spot in after.waiting[level] {
+        before.waiting[level].has(spot)
+          or (run.is_beside(spot.x, spot.y)
+            and level == min(stored(after.unvisited, spot.x, spot.y), run.draft))
+      }
+    }
+}
+
+spec fn Flood.is_sound(self, draft: Int) -> Bool {
+  0 < draft < @waiting.size
+    and @unvisited.width == @source.grid.width
+    and @unvisited.height == @source.grid.height
+    and (every y in 0..@unvisited.height {
+      every x in 0..@unvisited.width {
+        stored(@unvisited, x, y) == stored(@source.grid, x, y)
+          or (stored(@unvisited, x, y) == unknown and reaches(@source, x, y, draft))
+      }
+    })
+    and every level in 1..draft + 1 {
+      every spot in @waiting[level] { reaches(@source, spot.x, spot.y, level) }
+    }
+}
+
+proof fn stays_sound(before: Flood, after: Flood, run: Run, seed: Int) {
+  require before.is_sound(run.draft), has_spread(before, after, run)
+  require run.has(seed, run.y), reaches(before.source, seed, run.y, run.draft)
+  claim after.is_sound(run.draft)
+
+  source = before.source
+  prove every x in run.start..run.end { stored(source.grid, x, run.y) >= run.draft } by {
+    prove stored(before.unvisited, x, run.y) >= run.draft
+  }
+
+  prove every x in run.start..run.end { reaches(source, x, run.y, run.draft) } by {
+    reaches_along(source, run, seed, x)
+  }
+
+  prove every level in 1..run.draft + 1 {
+    every spot in after.waiting[level] { reaches(source, spot.x, spot.y, level) }
+  } by {
+    if not before.waiting[level].has(spot) {
+      x = max(run.start, min(Int(spot.x), run.end - 1))
+      shallower_reaches(source, x, run.y, run.draft, level)
+      steps_to(source, x, run.y, spot.x, spot.y, level)
+    }
+  }
+}
