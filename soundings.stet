@@ -106,7 +106,7 @@ fn drafts_within(boats: [Boat], depth: Int) -> List<i16> {
 }
 
 spec fn gets_through(boat: Boat, depths: Grid, channel: Channel) -> Bool {
-  boat.draft <= controlling_depth(depths, channel)
+  passage.is_open(depths, channel, boat.draft)
 }
 
 // This many cells take 512 MiB.
@@ -125,5 +125,19 @@ pub fn decode(bytes: [u8], max_cells: Int = default_max_cells) -> Grid fails Dec
 // Returns the deepest draft that can get from one end of the channel to the other, or 0 if no boat
 // can. A boat moves between cells that share a side.
 pub fn controlling_depth(depths: Grid, channel: Channel) -> Int {
-  passage.controlling_depth(depths, channel)
+  claim 0 <= result <= 32_767
+  claim every draft: Draft { passage.is_open(depths, channel, draft) == (draft <= result) }
+
+  deepest = passage.controlling_depth(depths, channel)
+  prove every draft: Draft {
+    passage.is_open(depths, channel, draft) == (draft <= deepest)
+  } by {
+    if draft <= deepest {
+      passage.is_open_to_shallower(depths, channel, deepest, draft)
+    } else if passage.is_open(depths, channel, draft) {
+      passage.is_open_to_shallower(depths, channel, draft, deepest + 1)
+    }
+  }
+
+  deepest
 }

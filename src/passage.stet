@@ -1,6 +1,6 @@
 // Works out which boats can get from one end of a channel to the other.
 
-part flood_proof
+part flood_proof, flood_limit_proof
 
 import ./grid { Cell, Grid, unknown }
 
@@ -19,11 +19,27 @@ pub spec fn Trip.is_possible(self, grid: Grid, draft: Int) -> Bool {
 }
 
 pub spec fn is_open(grid: Grid, channel: Channel, draft: Int) -> Bool {
+  opaque
   any trip: Trip {
     trip.is_possible(grid, draft)
       and trip.cells.first() == channel.from
       and trip.cells.last() == channel.to
   }
+}
+
+pub proof fn is_open_to_shallower(grid: Grid, channel: Channel, draft: Int, shallower: Int) {
+  require is_open(grid, channel, draft), shallower <= draft
+  claim is_open(grid, channel, shallower)
+
+  arrives(grid, channel, draft)
+  arrives(grid, channel, shallower)
+  shallower_reaches(
+    Source { grid, from: channel.from },
+    channel.to.x,
+    channel.to.y,
+    draft,
+    shallower,
+  )
 }
 
 // Returns the deepest draft that can get through, or 0 if no boat can.
@@ -32,7 +48,9 @@ pub spec fn is_open(grid: Grid, channel: Channel, draft: Int) -> Bool {
 pub fn controlling_depth(grid: Grid, channel: Channel) -> Int {
   claim 0 <= result <= 32_767
   claim result == 0 or is_open(grid, channel, result)
+  claim not is_open(grid, channel, result + 1)
 
+  proof ends_are_deep(grid, channel)
   Channel { from, to } = channel
   deepest = min(grid.at(from.x, from.y) else return 0, grid.at(to.x, to.y) else return 0)
   if deepest <= 0 { return 0 }
@@ -47,12 +65,13 @@ pub fn controlling_depth(grid: Grid, channel: Channel) -> Int {
   proof starts_out(flood.source, deepest)
   for draft in reverse 1..deepest + 1 {
     invariant flood.source == Source { grid, from } and flood.waiting.size == deepest + 1
-    invariant draft == 1 or flood.is_sound(draft - 1)
+    invariant draft == 1 or (flood.is_sound(draft - 1) and flood.is_complete(draft - 1))
+    invariant not is_open(grid, channel, draft)
     invariant stored(flood.unvisited, to.x, to.y) > 0
 
     while flood.waiting[draft].pop() is some(spot) {
       invariant flood.source == Source { grid, from } and flood.waiting.size == deepest + 1
-      invariant flood.is_sound(draft)
+      invariant flood.is_sound(draft) and flood.is_complete(draft)
       invariant stored(flood.unvisited, to.x, to.y) > 0
 
       flood.fill_run(Int(spot.x), Int(spot.y), i16(draft))
@@ -61,6 +80,9 @@ pub fn controlling_depth(grid: Grid, channel: Channel) -> Int {
         return draft
       }
     }
+
+    proof is_spent(flood, to, draft)
+    proof arrives(grid, channel, draft)
   }
 
   0
@@ -80,8 +102,9 @@ type Flood {
 // Floods as much of a row as the draft can reach from one cell, and queues the cells around that.
 fn Flood.fill_run(edit self, x: Int, y: Int, draft: i16) {
   proved require @is_sound(draft) and reaches(@source, x, y, draft)
+  proved require @is_complete_but(x, y, draft)
   claim @source == old @source and @waiting.size == old @waiting.size
-  claim @is_sound(draft)
+  claim @is_sound(draft) and @is_complete(draft)
 
   proof is_deep_there(@source, x, y, draft)
   if @unvisited.stored_at(x, y) < draft { return }
@@ -95,6 +118,8 @@ fn Flood.fill_run(edit self, x: Int, y: Int, draft: i16) {
   spec run = Run { start, end, y, draft }
   prove has_spread(old self, self, run)
   proof stays_sound(old self, self, run, x)
+  prove has_queued_around(old self, self, run)
+  proof stays_complete(old self, self, run, x)
 }
 
 // Makes the longest run of deep cells around one unknown, and returns where it starts and ends.
@@ -119,10 +144,17 @@ inline fn Flood.queue(edit self, start: Int, end: Int, y: Int, draft: i16) {
   claim @unvisited == old @unvisited and @source == old @source
   claim only_adds(old @waiting, @waiting, @unvisited, Run { start, end, y, draft })
 
+  claim keeps(old @waiting, @waiting)
+  claim covers(@waiting, @unvisited, Run { start, end, y, draft })
+
   row_start = y * @unvisited.width
   var is_in_run = false
   for i, depth in @unvisited.cells[row_start + start..row_start + end] {
     invariant only_adds(old @waiting, @waiting, @unvisited, Run { start, end, y, draft })
+
+    invariant keeps(old @waiting, @waiting)
+    invariant covers(@waiting, @unvisited, Run { start, end: start + i, y, draft })
+    invariant is_in_run == (i > 0 and stored(@unvisited, start + i - 1, y) >= draft)
 
     is_deep_enough = depth >= draft
     if depth > 0 and not (is_deep_enough and is_in_run) {

@@ -1,0 +1,171 @@
+// Why no deeper draft than the flood's answer can get through.
+//
+// All the water that borders the flood is waiting. So once nothing waits for a draft, no cell on
+// the border is that deep, and such a boat can't leave the flood.
+
+part of passage
+
+proof fn ends_are_deep(grid: Grid, channel: Channel) {
+  claim every draft: Int {
+    if is_open(grid, channel, draft) {
+      stored(grid, channel.from.x, channel.from.y) >= draft
+        and stored(grid, channel.to.x, channel.to.y) >= draft
+    }
+  }
+
+  stored_is_depth(grid, channel.from)
+  stored_is_depth(grid, channel.to)
+}
+
+spec fn Flood.has(self, x: Int, y: Int) -> Bool {
+  stored(@unvisited, x, y) != stored(@source.grid, x, y)
+}
+
+spec fn Flood.borders(self, x: Int, y: Int) -> Bool {
+  opaque
+
+  (x == @source.from.x and y == @source.from.y)
+    or @has(x - 1, y)
+    or @has(x + 1, y)
+    or @has(x, y - 1)
+    or @has(x, y + 1)
+}
+
+spec fn is_listed(spots: [Spot], x: Int, y: Int) -> Bool {
+  any spot in spots { spot.x == x and spot.y == y }
+}
+
+// Whether a cell is dry, is waiting, or carries on a deep run from the cell on its left.
+spec fn Flood.will_reach(self, x: Int, y: Int, draft: Int) -> Bool {
+  depth = stored(@unvisited, x, y)
+  depth <= 0
+    or is_listed(@waiting[min(depth, draft)], x, y)
+    or (depth >= draft and stored(@unvisited, x - 1, y) >= draft and @borders(x - 1, y))
+}
+
+spec fn Flood.is_complete(self, draft: Int) -> Bool {
+  0 < draft < @waiting.size and every y in 0..@unvisited.height {
+    every x in 0..@unvisited.width {
+      if @borders(x, y) { @will_reach(x, y, draft) }
+    }
+  }
+}
+
+// The same, just after a spot was taken from the draft's list.
+spec fn Flood.is_complete_but(self, seed_x: Int, seed_y: Int, draft: Int) -> Bool {
+  0 < draft < @waiting.size and every y in 0..@unvisited.height {
+    every x in 0..@unvisited.width {
+      if @borders(x, y) {
+        @will_reach(x, y, draft)
+          or (x == seed_x and y == seed_y and stored(@unvisited, x, y) >= draft)
+      }
+    }
+  }
+}
+
+spec fn keeps(before: [List<Spot>], after: [List<Spot>]) -> Bool {
+  after.size == before.size and every level in 0..before.size {
+    every spot in before[level] { after[level].has(spot) }
+  }
+}
+
+// What `queue` does for the cells that it's given.
+spec fn covers(waiting: [List<Spot>], grid: Grid, run: Run) -> Bool {
+  0 < run.draft < waiting.size and every x in run.start..run.end {
+    depth = stored(grid, x, run.y)
+    depth <= 0
+      or is_listed(waiting[min(depth, run.draft)], x, run.y)
+      or (depth >= run.draft and x > run.start and stored(grid, x - 1, run.y) >= run.draft)
+  }
+}
+
+spec fn has_queued_around(before: Flood, after: Flood, run: Run) -> Bool {
+  keeps(before.waiting, after.waiting)
+    and covers(after.waiting, after.unvisited, Run { ..run, start: run.start - 1, end: run.start })
+    and covers(after.waiting, after.unvisited, Run { ..run, start: run.end, end: run.end + 1 })
+    and covers(after.waiting, after.unvisited, Run { ..run, y: run.y - 1 })
+    and covers(after.waiting, after.unvisited, Run { ..run, y: run.y + 1 })
+}
+
+// The flood gains just the run, and so its border gains just the cells in the run and beside it.
+proof fn border_grows(before: Flood, after: Flood, run: Run, x: Int, y: Int) {
+  require before.is_sound(run.draft), has_spread(before, after, run), run.start < run.end
+  claim if before.borders(x, y) or run.is_beside(x, y) { after.borders(x, y) }
+  claim if after.borders(x, y) { before.borders(x, y) or run.is_beside(x, y) or run.has(x, y) }
+
+  flood_grows(before, after, run, x - 1, y)
+  flood_grows(before, after, run, x + 1, y)
+  flood_grows(before, after, run, x, y - 1)
+  flood_grows(before, after, run, x, y + 1)
+}
+
+proof fn flood_grows(before: Flood, after: Flood, run: Run, x: Int, y: Int) {
+  require before.is_sound(run.draft), has_spread(before, after, run)
+  claim after.has(x, y) == (before.has(x, y) or run.has(x, y))
+  claim stored(after.unvisited, x, y)
+    == if run.has(x, y) { unknown } else { stored(before.unvisited, x, y) }
+}
+
+proof fn stays_complete(before: Flood, after: Flood, run: Run, seed: Int) {
+  require before.is_sound(run.draft), before.is_complete_but(seed, run.y, run.draft)
+  require has_spread(before, after, run),
+    has_queued_around(before, after, run),
+    run.has(seed, run.y)
+  claim after.is_complete(run.draft)
+
+  prove every y in 0..after.unvisited.height {
+    every x in 0..after.unvisited.width {
+      if after.borders(x, y) { after.will_reach(x, y, run.draft) }
+    }
+  } by {
+    border_grows(before, after, run, x, y)
+    border_grows(before, after, run, x - 1, y)
+    flood_grows(before, after, run, x, y)
+    flood_grows(before, after, run, x - 1, y)
+    cases run.is_beside(x, y)
+  }
+}
+
+proof fn border_is_shallow(flood: Flood, x: Int, y: Int, draft: Int) {
+  require flood.is_complete(draft), flood.waiting[draft].is_empty(), flood.borders(x, y)
+  claim stored(flood.unvisited, x, y) < draft
+  decreases max(x + 1, 0)
+
+  if x >= 0 and flood.borders(x - 1, y) { border_is_shallow(flood, x - 1, y, draft) }
+}
+
+proof fn stays_in_flood(flood: Flood, trip: Trip, at: Int, draft: Int) {
+  require flood.is_complete(draft), flood.waiting[draft].is_empty()
+  require trip.is_possible(flood.source.grid, draft), trip.cells.first() == flood.source.from
+  require 0 <= at < trip.cells.size
+  claim flood.has(trip.cells[at].x, trip.cells[at].y)
+  decreases at
+
+  cell = trip.cells[at]
+  if at > 0 { stays_in_flood(flood, trip, at - 1, draft) }
+  stored_is_depth(flood.source.grid, cell)
+  border_is_shallow(flood, cell.x, cell.y, draft)
+}
+
+// A draft that has run out of cells can't reach one outside the flood, and the next can carry on.
+proof fn is_spent(flood: Flood, to: Cell, draft: Int) {
+  require flood.is_sound(draft), flood.is_complete(draft), flood.waiting[draft].is_empty()
+  require stored(flood.unvisited, to.x, to.y) > 0
+  claim not reaches(flood.source, to.x, to.y, draft)
+  claim draft == 1 or flood.is_sound(draft - 1)
+  claim draft == 1 or flood.is_complete(draft - 1)
+
+  prove every trip: Trip {
+    if trip.joins(flood.source, to.x, to.y, draft) { flood.has(to.x, to.y) }
+  } by {
+    stays_in_flood(flood, trip, trip.cells.size - 1, draft)
+  }
+
+  prove every y in 0..flood.unvisited.height {
+    every x in 0..flood.unvisited.width {
+      if flood.borders(x, y) { stored(flood.unvisited, x, y) < draft }
+    }
+  } by {
+    border_is_shallow(flood, x, y, draft)
+  }
+}
