@@ -125,6 +125,8 @@ pub fn decode(bytes: [u8], max_cells: Int = default_max_cells) -> Grid fails Dec
 // Returns the deepest draft that can get from one end of the channel to the other, or 0 if no boat
 // can. A boat moves between cells that share a side.
 pub fn controlling_depth(depths: Grid, channel: Channel) -> Int {
+  claim never panics
+  claim terminates
   claim 0 <= result <= 32_767
   claim every draft: Draft { passage.is_open(depths, channel, draft) == (draft <= result) }
 

@@ -14,6 +14,8 @@ spec fn stored(grid: Grid, x: Int, y: Int) -> Int {
   }
 }
 
+spec fn known_count(grid: Grid) -> Int { grid.cells.count(depth => depth != unknown) }
+
 proof fn stored_is_depth(grid: Grid, cell: Cell) {
   claim stored(grid, cell.x, cell.y) == (grid.at(cell.x, cell.y) else unknown)
 }

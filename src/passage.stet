@@ -73,6 +73,7 @@ pub fn controlling_depth(grid: Grid, channel: Channel) -> Int {
       invariant flood.source == Source { grid, from } and flood.waiting.size == deepest + 1
       invariant flood.is_sound(draft) and flood.is_complete(draft)
       invariant stored(flood.unvisited, to.x, to.y) > 0
+      decreases (known_count(flood.unvisited), flood.waiting[draft].size)
 
       flood.fill_run(Int(spot.x), Int(spot.y), i16(draft))
       if flood.unvisited.at(to.x, to.y) is none {
@@ -105,6 +106,7 @@ fn Flood.fill_run(edit self, x: Int, y: Int, draft: i16) {
   proved require @is_complete_but(x, y, draft)
   claim @source == old @source and @waiting.size == old @waiting.size
   claim @is_sound(draft) and @is_complete(draft)
+  claim self == old self or known_count(@unvisited) < known_count(old @unvisited)
 
   proof is_deep_there(@source, x, y, draft)
   if @unvisited.stored_at(x, y) < draft { return }
@@ -127,6 +129,8 @@ inline fn take_run(edit grid: Grid, x: Int, y: Int, draft: i16) -> (Int, Int) {
   proved require draft > 0 and stored(grid, x, y) >= draft
   claim 0 <= result.0 <= x < result.1 <= grid.width
   claim is_taken(old grid, grid, Run { start: result.0, end: result.1, y, draft })
+
+  claim known_count(grid) < known_count(old grid)
 
   width = grid.width
   edit row = grid.cells[y * width..(y + 1) * width]
