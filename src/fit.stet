@@ -13,6 +13,10 @@ const directions = [(1, 0), (-1, 0), (0, 1), (0, -1), (1, 1), (-1, -1), (1, -1),
 // Returns none if the patch has no soundings. The guess is kept unless another slope does better,
 // since it's the cheapest to write.
 pub fn fit(pyramid: Pyramid, patch: Patch, guess: Slope) -> Plane? {
+  claim if patch.is_in(pyramid.survey) and result is some(plane) {
+    plane.clears(pyramid.survey, patch)
+  }
+
   if patch.is_one_cell() {
     depth = pyramid.shoal_of(patch)
     return if depth == unknown { none } else { Plane { level: depth } }

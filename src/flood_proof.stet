@@ -5,15 +5,6 @@ part of passage
 // The grid as it was before the flood, and the cell where that began.
 data Source { grid: Grid, from: Cell }
 
-// What a grid stores for a cell, which is `unknown` outside it.
-spec fn stored(grid: Grid, x: Int, y: Int) -> Int {
-  if 0 <= x < grid.width and 0 <= y < grid.height {
-    grid.cells[y * grid.width + x]
-  } else {
-    unknown
-  }
-}
-
 spec fn known_count(grid: Grid) -> Int { grid.cells.count(depth => depth != unknown) }
 
 proof fn stored_is_depth(grid: Grid, cell: Cell) {

@@ -48,6 +48,15 @@ pub fn Grid.at(self, x: Int, y: Int) -> Depth? {
 
 internal fn Grid.stored_at(self, x: Int, y: Int) -> i16 { @cells[y * @width + x] }
 
+// What a grid stores for a cell, which is `unknown` outside it.
+internal spec fn stored(grid: Grid, x: Int, y: Int) -> Int {
+  if 0 <= x < grid.width and 0 <= y < grid.height {
+    grid.cells[y * grid.width + x]
+  } else {
+    unknown
+  }
+}
+
 pub fn Grid.set(edit self, x: Int, y: Int, depth: Depth?) {
   require @has(x, y)
   claim @at(x, y) == depth

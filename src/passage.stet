@@ -2,7 +2,7 @@
 
 part flood_proof, flood_limit_proof
 
-import ./grid { Cell, Grid, unknown }
+import ./grid { Cell, Grid, stored, unknown }
 
 // The two ends of a channel.
 pub data Channel { from: Cell, to: Cell }

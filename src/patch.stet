@@ -4,7 +4,7 @@
 // covers it and whose side is a power of two, cut back to the patch. So every patch is an aligned
 // square, apart from what would stick out of the grid.
 
-import ./grid { Cell, Grid }
+import ./grid { Cell, Grid, stored }
 
 pub type Position = i32 where 0 <= it < 1 << 24
 pub type Length = i32 where 1 <= it <= 1 << 24
@@ -58,6 +58,11 @@ fn half_of(start: Position, length: Length, half: i32, is_second: Bool) -> (i32,
 
 // Returns the stored values in one of a patch's rows, counting from its top.
 pub fn row_of(grid: Grid, patch: Patch, row: Int) -> [i16] {
+  claim result.size == patch.width
+  claim if patch.is_in(grid) and 0 <= row < patch.height {
+    every x in 0..patch.width { result[x] == stored(grid, patch.x + x, patch.y + row) }
+  }
+
   start = (patch.y + row) * grid.width + patch.x
   grid.cells[start..start + patch.width]
 }

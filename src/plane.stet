@@ -1,7 +1,7 @@
 // Integer planes over a patch. The encoder and the decoder both get their depths from `tilt`, so
 // they round alike.
 
-import ./grid { Grid, unknown }
+import ./grid { Grid, stored, unknown }
 import ./patch { Length, Patch, edit_rows, halvings, row_of }
 
 // The steepest plane crosses the whole range of depths in half of its patch's square.
@@ -46,14 +46,42 @@ pub fn Plane.depth_at(self, patch: Patch, x: Int, y: Int) -> i32 {
   @row_level(patch, y) + tilt(@slope.across, x, patch.width)
 }
 
+// Whether the plane is nowhere deeper than a sounding in its patch.
+pub spec fn Plane.clears(self, survey: Grid, patch: Patch) -> Bool {
+  every y in 0..patch.height {
+    every x in 0..patch.width {
+      sounding = stored(survey, patch.x + x, patch.y + y)
+      sounding == unknown or @depth_at(patch, x, y) <= sounding
+    }
+  }
+}
+
 // Returns the deepest plane with this slope that's nowhere deeper than the soundings, or none if
 // the patch has no soundings.
 pub simd fn Slope.deepest_plane(self, survey: Grid, patch: Patch) -> Plane? {
+  claim if patch.is_in(survey) and result is some(plane) { plane.clears(survey, patch) }
+
   ramp = @ramp(patch)
   var level = max_level
   for y in 0..patch.height {
+    invariant if patch.is_in(survey) {
+      every row in 0..y {
+        every x in 0..patch.width {
+          sounding = stored(survey, patch.x + x, patch.y + row)
+          sounding == unknown or level + tilt(@down, row, patch.height) + ramp[x] <= sounding
+        }
+      }
+    }
+
     var least = 2 * max_level
     for x, sounding in row_of(survey, patch, y) {
+      invariant if patch.is_in(survey) {
+        every column in 0..x {
+          depth = stored(survey, patch.x + column, patch.y + y)
+          depth == unknown or least + ramp[column] <= depth
+        }
+      }
+
       least = min(least, if sounding == unknown { 2 * max_level } else { i32(sounding) - ramp[x] })
     }
 
