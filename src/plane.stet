@@ -1,8 +1,8 @@
 // Integer planes over a patch. The encoder and the decoder both get their depths from `tilt`, so
 // they round alike.
 
-import ./grid { Grid, stored, unknown }
-import ./patch { Length, Patch, edit_rows, halvings, row_of }
+import ./grid { Cell, Grid, stored, unknown }
+import ./patch { Length, Patch, halvings, row_of }
 
 // The steepest plane crosses the whole range of depths in half of its patch's square.
 pub const max_fall: i32 = 1 << 17
@@ -95,12 +95,32 @@ pub simd fn Slope.deepest_plane(self, survey: Grid, patch: Patch) -> Plane? {
 // shallower, more detail can't close a passage.
 pub simd fn Plane.paint(self, edit chart: Grid, patch: Patch) {
   require patch.is_in(chart)
+  claim @is_painted(old chart, chart, patch, patch.height)
 
   ramp = @slope.ramp(patch)
-  edit_rows(edit chart, patch, (y, edit row) => {
+  for y in 0..patch.height {
+    invariant @is_painted(old chart, chart, patch, y)
+
     level = @row_level(patch, y)
+    start = (patch.y + y) * chart.width + patch.x
+    edit row = chart.cells[start..start + patch.width]
     for x in 0..row.size { row[x] = deepened(row[x], level + ramp[x]) }
-  })
+  }
+}
+
+// The patch's first rows show the deeper of the plane and what they did, and the rest is unchanged.
+pub spec fn Plane.is_painted(self, before: Grid, after: Grid, patch: Patch, rows: Int) -> Bool {
+  after.width == before.width and after.height == before.height and every y in 0..before.height {
+    every x in 0..before.width {
+      shown = stored(before, x, y)
+      stored(after, x, y)
+        == if patch.has(Cell { x, y }) and y < patch.y + rows {
+          max(shown, min(Int(@depth_at(patch, x - patch.x, y - patch.y)), 32_767))
+        } else {
+          shown
+        }
+    }
+  }
 }
 
 // A plane may run out of the range of depths where it passes over unsurveyed cells, so it's capped.
