@@ -67,6 +67,9 @@ fn deepest_fairway(
   bits: Int,
 ) -> Fairway? {
   claim if result is some(flats) { flats.depth > charted_depth and drafts.has(flats.depth) }
+  claim if result is some(flats) {
+    every square in flats.squares { square.is_deep(shoals.survey, flats.depth) }
+  }
 
   var best: Fairway? = none
   var low = 0, high = drafts.size, tried = drafts.size - 1

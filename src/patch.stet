@@ -32,6 +32,13 @@ pub fn Patch.is_in(self, grid: Grid) -> Bool {
   @x + @width <= grid.width and @y + @height <= grid.height
 }
 
+// Whether every cell of the patch is at least this deep. An unknown one is below every depth.
+pub spec fn Patch.is_deep(self, grid: Grid, depth: Int) -> Bool {
+  every y in @y..@y + @height {
+    every x in @x..@x + @width { stored(grid, x, y) >= depth }
+  }
+}
+
 pub fn Patch.is_part_of(self, other: Patch) -> Bool {
   other.x <= @x
     and @x + @width <= other.x + other.width

@@ -1,7 +1,7 @@
 // Finds a way through the survey for one draft that's cheap to describe: a chain of the fewest
 // squares that are deep enough all over.
 
-import ./grid { Cell }
+import ./grid { Cell, Grid }
 import ./passage { Channel }
 import ./patch { Patch }
 import ./pyramid { Pyramid }
@@ -24,9 +24,16 @@ type Search {
   is_reached: List<Bool>,
 }
 
+spec fn Search.is_deep(self, survey: Grid) -> Bool {
+  every visit in @visits { visit.square.is_deep(survey, @draft) }
+}
+
 // Returns none if the draft can't get through.
 pub fn find_route(pyramid: Pyramid, channel: Channel, draft: i16) -> Route? {
   require pyramid.survey.has(channel.from.x, channel.from.y)
+  claim if result is some(route) {
+    every square in route.squares { square.is_deep(pyramid.survey, draft) }
+  }
 
   var search = Search {
     draft,
@@ -38,6 +45,8 @@ pub fn find_route(pyramid: Pyramid, channel: Channel, draft: i16) -> Route? {
 
   var next = 0
   while next < search.visits.size {
+    invariant search.draft == draft and search.is_deep(pyramid.survey)
+
     square = search.visits[next].square
     if square.has(channel.to) { return search.trace_back(next, channel.to) }
     search.step_around(pyramid, next)
@@ -49,6 +58,8 @@ pub fn find_route(pyramid: Pyramid, channel: Channel, draft: i16) -> Route? {
 
 // Reaches each square that touches a side of one that was visited.
 fn Search.step_around(edit self, pyramid: Pyramid, from: Int) {
+  claim if (old self).is_deep(pyramid.survey) { @is_deep(pyramid.survey) }
+
   Patch { x: left, y: top, width, height } = @visits[from].square
   right = left + width - 1
   bottom = top + height - 1
@@ -70,6 +81,8 @@ fn Search.step_around(edit self, pyramid: Pyramid, from: Int) {
 // Reaches the square at `entered`, if there's one. Returns the cell past its bottom right corner,
 // where a walk along a side can carry on.
 fn Search.step(edit self, pyramid: Pyramid, previous: Int, left: Cell, entered: Cell) -> Cell {
+  claim if (old self).is_deep(pyramid.survey) { @is_deep(pyramid.survey) }
+
   square = deep_square(pyramid, entered, @draft)
     else return Cell { x: entered.x + 1, y: entered.y + 1 }
   corner = square.y * pyramid.survey.width + square.x
@@ -83,6 +96,8 @@ fn Search.step(edit self, pyramid: Pyramid, previous: Int, left: Cell, entered: 
 
 // Returns the largest patch around a cell that's deep enough all over.
 fn deep_square(pyramid: Pyramid, cell: Cell, draft: i16) -> Patch? {
+  claim if result is some(square) { square.is_deep(pyramid.survey, draft) }
+
   survey = pyramid.survey
   if not survey.has(cell.x, cell.y) or pyramid.floor(0, cell.x, cell.y) < draft { return none }
 
@@ -100,6 +115,10 @@ fn deep_square(pyramid: Pyramid, cell: Cell, draft: i16) -> Patch? {
 }
 
 fn Search.trace_back(self, last: Int, end: Cell) -> Route {
+  claim every square in result.squares {
+    any visit in @visits { visit.square == square }
+  }
+
   var route = Route { draft: @draft, squares: [], cells: [] }
   var at = last, exit = end
   loop {
