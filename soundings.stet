@@ -118,6 +118,7 @@ pub fn decode(bytes: [u8], max_cells: Int = default_max_cells) -> Grid fails Dec
   claim never panics
   claim terminates
   claim if succeeds { result.width * result.height <= max_cells }
+  claim if succeeds { file.is_sealed(bytes) }
 
   file.read(bytes, max_cells)
 }

@@ -50,6 +50,11 @@ pub fn write(whole: Patch, nodes: [Node], flats: Fairway? = none) -> List<u8> {
   bytes
 }
 
+// Whether the last four bytes are the checksum of all the others.
+pub spec fn is_sealed(bytes: [u8]) -> Bool {
+  bytes.size >= 4 and bytes.le32(bytes.size - 4) == crc.crc32(0, bytes[..bytes.size - 4])
+}
+
 pub fn read(bytes: [u8], max_cells: Int) -> Grid fails DecodeError {
   if bytes.first() is some(first) and first != tag { fail :wrong_format }
   end = bytes.size - checksum_size

@@ -60,6 +60,9 @@ internal spec fn stored(grid: Grid, x: Int, y: Int) -> Int {
 pub fn Grid.set(edit self, x: Int, y: Int, depth: Depth?) {
   require @has(x, y)
   claim @at(x, y) == depth
+  claim every other: Cell {
+    other == Cell { x, y } or @at(other.x, other.y) == (old self).at(other.x, other.y)
+  }
 
   @cells[y * @width + x] = if depth is some(known) { i16(known) } else { unknown }
 }
