@@ -34,6 +34,11 @@ test "with room to spare, the chart is the survey" (sample: Sample, drafts: Draf
   expect encoded.lost == []
 }
 
+test "an exact file needs no more budget than its size" (sample: Sample, drafts: Drafts) {
+  exact = encode(sample.survey(), sample.channel(), fleet(drafts), plenty).file
+  expect encode(sample.survey(), sample.channel(), fleet(drafts), exact.size).file == exact
+}
+
 test "the budget is used up, unless the chart is exact" (
   sample: Sample,
   drafts: Drafts,
@@ -64,6 +69,9 @@ test "the order of the boats, and any repeats, make no difference to the file" (
 test "an even slope takes one plane" {
   survey = Grid.filled_by(100, 60, (x, y) => 300 + 2 * x - 3 * y)
   expect decode(encode(survey, corner_to_corner(survey), [], 16).file) == survey
+
+  // A flat plane would open the passage too, but would hide the rest.
+  expect decode(encode(survey, corner_to_corner(survey), fleet([100]), 16).file) == survey
 }
 
 test "a survey with no soundings is all unknown, and passes nobody" {
@@ -82,6 +90,15 @@ test "the smallest budget gives a blank chart, and a smaller one is refused" {
   expect decode(encoded.file) == Grid.new(3, 2)
   expect encoded.lost == fleet([500, 100, 100])
   expect encoded.too_deep == fleet([Int.max_value(), 501])
+}
+
+test "the smallest budget is a blank chart's size, wherever a side's code gets longer" {
+  sides = [1, 2, 64, 65, 192, 193, 448, 449, 960, 961]
+  survey = Grid.new(each(sides), each(sides))
+  channel = corner_to_corner(survey)
+  blank = encode(survey, channel, [], plenty).file
+  expect encode(survey, channel, [], blank.size).file == blank
+  expect encode(survey, channel, [], blank.size - 1) fails EncodeError.budget_below(blank.size)
 }
 
 test "an end outside the grid is refused" {
@@ -231,6 +248,21 @@ test "a boat that's too deep for the survey gets none of the budget" (
   too_deep = fleet([controlling_depth(survey, river.channel()) + 1, 32_768])
   expect encode(survey, river.channel(), too_deep + boats, budget).file
     == encode(survey, river.channel(), boats, budget).file
+}
+
+test "a file is refused if any four bytes in a row are damaged, or it's cut short" (
+  river: River,
+  budget: Budget,
+  damage: u32,
+) {
+  bytes = encode(river.survey(), river.channel(), fleet(river.drafts()), budget).file
+  for at in 1..bytes.size - 3 {
+    var damaged = copy bytes
+    for i, flips in max(damage, 1).le_bytes() { damaged[at + i] ^= flips }
+    expect decode(damaged) fails :damaged
+  }
+
+  for size in 0..bytes.size { expect decode(bytes[..size]) fails :damaged }
 }
 
 test "a refusal says what to change" {

@@ -8,11 +8,11 @@ const longest_side = 1 << 24
 
 fn main() {
   winding = river.survey(8192, 2048)
-  for budget in [1000, 100_000, 1_000_000] {
-    run("river", winding, river.channel(8192, 2048), budget, lost: 0)
+  for (budget, most_hidden) in [(1000, 75.0), (100_000, 3.4), (1_000_000, 2.5)] {
+    run("river", winding, river.channel(8192, 2048), budget, lost: 0, most_hidden: most_hidden)
   }
 
-  run("river", winding, river.channel(8192, 2048), 30, lost: 2)
+  run("river", winding, river.channel(8192, 2048), 30, lost: 2, most_hidden: 325.0)
 
   // Pure noise is the slowest bed, since a route has to be picked through it cell by cell.
   var noise = random.new(1)
@@ -22,19 +22,20 @@ fn main() {
     600
   })
 
-  run("noise", rough, corner_to_corner(rough), 100_000, lost: 0)
+  run("noise", rough, corner_to_corner(rough), 100_000, lost: 0, most_hidden: 305.0)
 
   row = Grid.filled_by(longest_side, 1, (x, _) => 300 + x / 50_000 + x % 7)
-  run("one row", row, corner_to_corner(row), 10_000, lost: 0)
+  run("one row", row, corner_to_corner(row), 10_000, lost: 0, most_hidden: 3.1)
   column = Grid.filled_by(1, longest_side, (_, y) => 300 + y / 50_000 + y % 7)
-  run("one column", column, corner_to_corner(column), 10_000, lost: 0)
+  run("one column", column, corner_to_corner(column), 10_000, lost: 0, most_hidden: 3.1)
 }
 
 fn corner_to_corner(grid: Grid) -> Channel {
   Channel { from: Cell { x: 0, y: 0 }, to: Cell { x: grid.width - 1, y: grid.height - 1 } }
 }
 
-fn run(name: Str, survey: Grid, channel: Channel, budget: Int, lost: Int) {
+// A blank chart keeps rules 1 to 3, so `most_hidden` limits the mean depth that a chart may hide.
+fn run(name: Str, survey: Grid, channel: Channel, budget: Int, lost: Int, most_hidden: F64) {
   boats = [Boat { name: "Wren", draft: 120 }, Boat { name: "Ox", draft: 280 }]
   started = Clock.monotonic()
   encoded = soundings.encode(survey, channel, boats, budget)
@@ -59,6 +60,8 @@ fn run(name: Str, survey: Grid, channel: Channel, budget: Int, lost: Int) {
       hidden += depth - max(shown else 0, 0)
     }
   }
+
+  if F64(hidden) > most_hidden * F64(sounded) { panic("{name} hides too much at {budget} bytes") }
 
   mean = (F64(hidden) / F64(sounded)).to_fixed(1)
   times = "encode {(sent - started).ms()} ms, decode {(received - sent).ms()} ms"
