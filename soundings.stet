@@ -131,16 +131,5 @@ pub fn controlling_depth(depths: Grid, channel: Channel) -> Int {
   claim 0 <= result <= 32_767
   claim every draft: Draft { passage.is_open(depths, channel, draft) == (draft <= result) }
 
-  deepest = passage.controlling_depth(depths, channel)
-  prove every draft: Draft {
-    passage.is_open(depths, channel, draft) == (draft <= deepest)
-  } by {
-    if draft <= deepest {
-      passage.is_open_to_shallower(depths, channel, deepest, draft)
-    } else if passage.is_open(depths, channel, draft) {
-      passage.is_open_to_shallower(depths, channel, draft, deepest + 1)
-    }
-  }
-
-  deepest
+  passage.controlling_depth(depths, channel)
 }

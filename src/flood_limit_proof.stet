@@ -5,18 +5,6 @@
 
 part of passage
 
-proof fn ends_are_deep(grid: Grid, channel: Channel) {
-  claim every draft: Int {
-    if is_open(grid, channel, draft) {
-      stored(grid, channel.from.x, channel.from.y) >= draft
-        and stored(grid, channel.to.x, channel.to.y) >= draft
-    }
-  }
-
-  stored_is_depth(grid, channel.from)
-  stored_is_depth(grid, channel.to)
-}
-
 spec fn Flood.has(self, x: Int, y: Int) -> Bool {
   stored(@unvisited, x, y) != stored(@source.grid, x, y)
 }
@@ -43,6 +31,7 @@ spec fn Flood.will_reach(self, x: Int, y: Int, draft: Int) -> Bool {
     or (depth >= draft and stored(@unvisited, x - 1, y) >= draft and @borders(x - 1, y))
 }
 
+// The flood will reach every cell on its border.
 spec fn Flood.is_complete(self, draft: Int) -> Bool {
   0 < draft < @waiting.size and every y in 0..@unvisited.height {
     every x in 0..@unvisited.width {
@@ -92,11 +81,6 @@ proof fn border_grows(before: Flood, after: Flood, run: Run, x: Int, y: Int) {
   require before.is_sound(run.draft), has_spread(before, after, run), run.start < run.end
   claim if before.borders(x, y) or run.is_beside(x, y) { after.borders(x, y) }
   claim if after.borders(x, y) { before.borders(x, y) or run.is_beside(x, y) or run.has(x, y) }
-
-  flood_grows(before, after, run, x - 1, y)
-  flood_grows(before, after, run, x + 1, y)
-  flood_grows(before, after, run, x, y - 1)
-  flood_grows(before, after, run, x, y + 1)
 }
 
 proof fn flood_grows(before: Flood, after: Flood, run: Run, x: Int, y: Int) {
@@ -122,7 +106,6 @@ proof fn stays_complete(before: Flood, after: Flood, run: Run, seed: Int) {
     border_grows(before, after, run, x - 1, y)
     flood_grows(before, after, run, x, y)
     flood_grows(before, after, run, x - 1, y)
-    cases run.is_beside(x, y)
   }
 }
 
@@ -143,7 +126,6 @@ proof fn stays_in_flood(flood: Flood, trip: Trip, at: Int, draft: Int) {
 
   cell = trip.cells[at]
   if at > 0 { stays_in_flood(flood, trip, at - 1, draft) }
-  stored_is_depth(flood.source.grid, cell)
   border_is_shallow(flood, cell.x, cell.y, draft)
 }
 
@@ -159,13 +141,5 @@ proof fn is_spent(flood: Flood, to: Cell, draft: Int) {
     if trip.joins(flood.source, to.x, to.y, draft) { flood.has(to.x, to.y) }
   } by {
     stays_in_flood(flood, trip, trip.cells.size - 1, draft)
-  }
-
-  prove every y in 0..flood.unvisited.height {
-    every x in 0..flood.unvisited.width {
-      if flood.borders(x, y) { stored(flood.unvisited, x, y) < draft }
-    }
-  } by {
-    border_is_shallow(flood, x, y, draft)
   }
 }

@@ -1,15 +1,14 @@
-// Why the flood finds the controlling depth.
+// Why a boat of the draft that the flood returns can get through.
+//
+// Each cell joins the flood by one step from a cell that's already in it, so a trip leads there.
 
 part of passage
 
 // The grid as it was before the flood, and the cell where that began.
 data Source { grid: Grid, from: Cell }
 
+// This falls with each run that's flooded, which is why the flood ends.
 spec fn known_count(grid: Grid) -> Int { grid.cells.count(depth => depth != unknown) }
-
-proof fn stored_is_depth(grid: Grid, cell: Cell) {
-  claim stored(grid, cell.x, cell.y) == (grid.at(cell.x, cell.y) else unknown)
-}
 
 spec fn Trip.joins(self, source: Source, x: Int, y: Int, draft: Int) -> Bool {
   @is_possible(source.grid, draft)
@@ -26,19 +25,6 @@ spec fn reaches(source: Source, x: Int, y: Int, draft: Int) -> Bool {
   any trip: Trip { trip.joins(source, x, y, draft) }
 }
 
-proof fn is_deep_there(source: Source, x: Int, y: Int, draft: Int) {
-  require reaches(source, x, y, draft)
-  claim stored(source.grid, x, y) >= draft
-
-  prove every trip: Trip {
-    if trip.joins(source, x, y, draft) { stored(source.grid, x, y) >= draft }
-  } by {
-    end = trip.cells[trip.cells.size - 1]
-    prove source.grid.at(end.x, end.y) is some(depth) and depth >= draft
-    stored_is_depth(source.grid, end)
-  }
-}
-
 proof fn starts_out(source: Source, draft: Int) {
   require 0 < draft <= stored(source.grid, source.from.x, source.from.y)
   claim reaches(source, source.from.x, source.from.y, draft)
@@ -49,15 +35,6 @@ proof fn starts_out(source: Source, draft: Int) {
 proof fn arrives(grid: Grid, channel: Channel, draft: Int) {
   claim is_open(grid, channel, draft)
     == reaches(Source { grid, from: channel.from }, channel.to.x, channel.to.y, draft)
-}
-
-proof fn shallower_reaches(source: Source, x: Int, y: Int, draft: Int, shallower: Int) {
-  require reaches(source, x, y, draft), shallower <= draft
-  claim reaches(source, x, y, shallower)
-
-  prove every trip: Trip {
-    if trip.joins(source, x, y, draft) { trip.joins(source, x, y, shallower) }
-  }
 }
 
 proof fn steps_to(source: Source, x: Int, y: Int, next_x: Int, next_y: Int, draft: Int) {
@@ -133,6 +110,7 @@ spec fn has_spread(before: Flood, after: Flood, run: Run) -> Bool {
     }
 }
 
+// The draft can reach each flooded cell, and each waiting one's own draft can reach that.
 spec fn Flood.is_sound(self, draft: Int) -> Bool {
   0 < draft < @waiting.size
     and @unvisited.width == @source.grid.width
@@ -154,9 +132,6 @@ proof fn stays_sound(before: Flood, after: Flood, run: Run, seed: Int) {
   claim after.is_sound(run.draft)
 
   source = before.source
-  prove every x in run.start..run.end { stored(source.grid, x, run.y) >= run.draft } by {
-    prove stored(before.unvisited, x, run.y) >= run.draft
-  }
 
   prove every x in run.start..run.end { reaches(source, x, run.y, run.draft) } by {
     reaches_along(source, run, seed, x)
@@ -167,7 +142,6 @@ proof fn stays_sound(before: Flood, after: Flood, run: Run, seed: Int) {
   } by {
     if not before.waiting[level].has(spot) {
       x = max(run.start, min(Int(spot.x), run.end - 1))
-      shallower_reaches(source, x, run.y, run.draft, level)
       steps_to(source, x, run.y, spot.x, spot.y, level)
     }
   }

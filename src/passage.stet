@@ -27,21 +27,6 @@ pub spec fn is_open(grid: Grid, channel: Channel, draft: Int) -> Bool {
   }
 }
 
-pub proof fn is_open_to_shallower(grid: Grid, channel: Channel, draft: Int, shallower: Int) {
-  require is_open(grid, channel, draft), shallower <= draft
-  claim is_open(grid, channel, shallower)
-
-  arrives(grid, channel, draft)
-  arrives(grid, channel, shallower)
-  shallower_reaches(
-    Source { grid, from: channel.from },
-    channel.to.x,
-    channel.to.y,
-    draft,
-    shallower,
-  )
-}
-
 // Returns the deepest draft that can get through, or 0 if no boat can.
 //
 // This floods outward from one end, deepest water first, so one pass answers for every boat.
@@ -50,7 +35,6 @@ pub fn controlling_depth(grid: Grid, channel: Channel) -> Int {
   claim result == 0 or is_open(grid, channel, result)
   claim not is_open(grid, channel, result + 1)
 
-  proof ends_are_deep(grid, channel)
   Channel { from, to } = channel
   deepest = min(grid.at(from.x, from.y) else return 0, grid.at(to.x, to.y) else return 0)
   if deepest <= 0 { return 0 }
@@ -65,8 +49,10 @@ pub fn controlling_depth(grid: Grid, channel: Channel) -> Int {
   proof starts_out(flood.source, deepest)
   for draft in reverse 1..deepest + 1 {
     invariant flood.source == Source { grid, from } and flood.waiting.size == deepest + 1
-    invariant draft == 1 or (flood.is_sound(draft - 1) and flood.is_complete(draft - 1))
+
+    // Here `draft` is the last one that was tried, and it didn't get through.
     invariant not is_open(grid, channel, draft)
+    invariant draft == 1 or (flood.is_sound(draft - 1) and flood.is_complete(draft - 1))
     invariant stored(flood.unvisited, to.x, to.y) > 0
 
     while flood.waiting[draft].pop() is some(spot) {
@@ -83,7 +69,6 @@ pub fn controlling_depth(grid: Grid, channel: Channel) -> Int {
     }
 
     proof is_spent(flood, to, draft)
-    proof arrives(grid, channel, draft)
   }
 
   0
@@ -108,7 +93,6 @@ fn Flood.fill_run(edit self, x: Int, y: Int, draft: i16) {
   claim @is_sound(draft) and @is_complete(draft)
   claim self == old self or known_count(@unvisited) < known_count(old @unvisited)
 
-  proof is_deep_there(@source, x, y, draft)
   if @unvisited.stored_at(x, y) < draft { return }
 
   (start, end) = take_run(edit @unvisited, x, y, draft)
@@ -118,18 +102,18 @@ fn Flood.fill_run(edit self, x: Int, y: Int, draft: i16) {
   if y + 1 < @unvisited.height { @queue(start, end, y + 1, draft) }
 
   spec run = Run { start, end, y, draft }
-  prove has_spread(old self, self, run)
+
+  // This says all that the proofs need to know of the code above.
+  prove has_spread(old self, self, run) and has_queued_around(old self, self, run)
   proof stays_sound(old self, self, run, x)
-  prove has_queued_around(old self, self, run)
   proof stays_complete(old self, self, run, x)
 }
 
-// Makes the longest run of deep cells around one unknown, and returns where it starts and ends.
+// Finds the longest run of deep cells through x and y, makes it unknown, and returns its ends.
 inline fn take_run(edit grid: Grid, x: Int, y: Int, draft: i16) -> (Int, Int) {
   proved require draft > 0 and stored(grid, x, y) >= draft
   claim 0 <= result.0 <= x < result.1 <= grid.width
   claim is_taken(old grid, grid, Run { start: result.0, end: result.1, y, draft })
-
   claim known_count(grid) < known_count(old grid)
 
   width = grid.width
@@ -147,17 +131,12 @@ inline fn Flood.queue(edit self, start: Int, end: Int, y: Int, draft: i16) {
   proved require 0 < draft < @waiting.size
   claim @unvisited == old @unvisited and @source == old @source
   claim only_adds(old @waiting, @waiting, @unvisited, Run { start, end, y, draft })
-
   claim keeps(old @waiting, @waiting)
   claim covers(@waiting, @unvisited, Run { start, end, y, draft })
 
   row_start = y * @unvisited.width
   var is_in_run = false
   for i, depth in @unvisited.cells[row_start + start..row_start + end] {
-    invariant only_adds(old @waiting, @waiting, @unvisited, Run { start, end, y, draft })
-
-    invariant keeps(old @waiting, @waiting)
-    invariant covers(@waiting, @unvisited, Run { start, end: start + i, y, draft })
     invariant is_in_run == (i > 0 and stored(@unvisited, start + i - 1, y) >= draft)
 
     is_deep_enough = depth >= draft

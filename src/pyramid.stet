@@ -84,6 +84,7 @@ pub fn Pyramid.shoal_of(self, patch: Patch) -> i16 { @shoal(patch.scale(), patch
 // `unknown` round to the top of the range.
 pub fn shallower(a: i16, b: i16) -> i16 { min(a -% 1, b -% 1) +% 1 }
 
+// Whether a way to combine cells is fit for making floors.
 spec fn is_lower(combine: fn(i16, i16) -> i16) -> Bool {
   every a: i16 {
     every b: i16 { combine(a, b) <= min(a, b) }
@@ -95,9 +96,6 @@ fn shrunk(survey: Grid, combine: fn(i16, i16) -> i16) -> List<Grid> {
 
   var layers = List<Grid>()
   for scale in 0..Patch.whole(survey).scale() {
-    invariant layers.size == scale
-    invariant if is_lower(combine) { are_floors(survey, layers) }
-
     layer = if scale == 0 { halved(survey, combine) } else { halved(layers[scale - 1], combine) }
     layers.push(layer)
   }
@@ -113,9 +111,6 @@ simd fn halved(grid: Grid, combine: fn(i16, i16) -> i16) -> Grid {
   var half = Grid.new((width + 1) / 2, (grid.height + 1) / 2)
   var merged = List.filled(width + 1, unknown)
   for y in 0..half.height {
-    invariant half.width == (width + 1) / 2
-      and half.height == (grid.height + 1) / 2
-      and merged.size == width + 1
     invariant if is_lower(combine) {
       every done in 0..min(2 * y, grid.height) {
         every x in 0..width { stored(half, x / 2, done / 2) <= stored(grid, x, done) }
