@@ -78,10 +78,23 @@ pub spec fn is_cautious(chart: Grid, survey: Grid) -> Bool {
 
 // Whether this chart suggests no water that the survey didn't find.
 pub simd fn Grid.errs_shallow_of(self, survey: Grid) -> Bool {
-  claim if result { is_cautious(self, survey) }
+  claim result == is_cautious(self, survey)
 
   if @width != survey.width or @height != survey.height { return false }
   var is_too_deep = false
-  for at, shown in @cells { is_too_deep |= shown > survey.cells[at] }
+  for at, shown in @cells {
+    invariant is_too_deep == any done in 0..at { @cells[done] > survey.cells[done] }
+
+    is_too_deep |= shown > survey.cells[at]
+  }
+
+  // Each index is that of some cell.
+  prove every at in 0..@cells.size {
+    if is_cautious(self, survey) { @cells[at] <= survey.cells[at] }
+  } by {
+    (x, y) = (at % @width, at / @width)
+    prove if @at(x, y) is some(shown) { survey.at(x, y) is some(sounding) and shown <= sounding }
+  }
+
   not is_too_deep
 }
