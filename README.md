@@ -42,25 +42,39 @@ A cell shows the deepest of the planes over it, so added detail never takes wate
 
 ## What's proved and what's tested
 **Proved**
-- No file can make `decode` panic or run forever, or return more than `max_cells`.
-- `encode` fails only for the two reasons above, and always for those.
-- `lost` has exactly the boats whose drafts are within the survey's controlling depth and beyond the decoded file's, and `too_deep` has exactly those beyond the survey's. Finding a controlling depth is only tested, against a plain search.
+- `controlling_depth` is right for every grid and channel: a boat has a way from end to end exactly when its draft is within it. It never panics or runs forever.
+- Whenever `encode` returns, `lost` has exactly the boats that have a way through the survey and none through the decoded file, and `too_deep` has exactly those with none through the survey.
+- `encode` fails only for the two reasons above, and always for those. That the smallest budget is just a blank chart's size is only tested.
+- No file can make `decode` panic or run forever, or return more than `max_cells`. It refuses any whose checksum doesn't match.
 
-**Checked on every call.** `encode` decodes its own file, and panics rather than return one that breaks these. It's proved that no file gets past those checks, and only tested that they never go off.
+**Checked on every call.** `encode` decodes its own file, and panics rather than return one that breaks these.
 - No cell of the chart is deeper than its sounding.
 - No unsurveyed cell has a depth.
 - The file is within its budget.
 
+It's proved that no file gets past those checks. It isn't proved that the encoder always makes a file that passes them, or that `encode` always returns. That's tested on hundreds of generated surveys with sides of up to 100, on others with sides of up to 8,191, and on four of 16 million cells.
+
+**Proved of parts of the encoder**
+- A plane that's fitted to a patch is nowhere deeper than the patch's soundings.
+- Painting a plane takes no water away, adds none beyond the plane, and changes nothing outside its patch.
+- A fairway only covers surveyed cells that are at least as deep as it is.
+- The search is given each draft that can get through, once, in rising order, however the boats were listed.
+
+These proofs stop before the file. Choosing a flat patch's level, marking the patches that have gaps, counting bits, and writing patches so that they read back are only tested.
+
 **Only tested**
-- While a passage is lost, only patches on its route are refined. More detail never closes a passage.
+- While a passage is lost, each plane and split in the file is in a patch that hides part of the deepest boat's route.
+- A fairway is only used to let through a boat that the slopes lose. If it serves every boat, what's left goes to the rest of the chart.
+- More detail never closes a passage, and a larger budget never loses a boat.
+- The order of the boats, repeats and boats that are too deep make no difference to the file.
 - A large enough budget gives back the survey exactly.
-- A flipped bit or a file that's cut short is refused. The checksum is a CRC-32, which doesn't stop a forger.
+- A file that's cut short, or damaged within any four bytes in a row, is refused. The checksum is a CRC-32, which doesn't stop a forger.
 - The decoder agrees with a plain one that shares none of its code.
 
 The search for a small file is a heuristic. A lost passage means that this encoder found no way to keep it, and not that none exists.
 
 ## Speed
-test/large.stet prints these, for 16 million cells (32 MB) on one core of a Xeon server.
+test/large.stet prints these, for 16 million cells (32 MB) on one core of a Xeon server. It fails if a chart hides much more depth than this.
 
 | Survey | Budget | Mean depth hidden | Encode | Decode |
 |-|-:|-:|-:|-:|
