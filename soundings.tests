@@ -169,6 +169,29 @@ test "while the cut is closed, the lake gets nothing" {
   }
 }
 
+test "a wooded bank doesn't take the river's detail" {
+  // The river is the upper half. The bank below it is up to 20 m out of the water.
+  var rng = random.new(1)
+  survey = Grid.filled_by(32, 32, (_, y) => {
+    Depth.of(if y < 16 { rng.between(280, 320) } else { -rng.between(100, 2000) })
+  })
+
+  river_alone = Grid.filled_by(32, 32, (x, y) => if y < 16 { survey.at(x, y) } else { none })
+  channel = Channel { from: Cell { x: 0, y: 8 }, to: Cell { x: 31, y: 8 } }
+
+  // This is room for the whole river, and a fifth as much again.
+  budget = encode(river_alone, channel, fleet([250]), plenty).file.size * 6 / 5
+  chart = decode(encode(survey, channel, fleet([250]), budget).file)
+  var hidden = 0
+  for y in 0..16 {
+    for x in 0..32 {
+      hidden += (survey.at(x, y) else 0) - max(chart.at(x, y) else 0, 0)
+    }
+  }
+
+  expect hidden == 0
+}
+
 test "if only some boats can be served, the deepest that fits is" {
   // The shelf is one big square. Only a trench that winds across it takes more than 200.
   survey = Grid.filled_by(32, 32, (x, y) => {
