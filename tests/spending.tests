@@ -1,12 +1,13 @@
-// Rule 5, judged by what the plain decoder finds in the files that `encode` returns.
+// Where the budget goes, judged by what the plain decoder finds in the files that `encode` returns.
 
-import soundings { Boat, Channel, Grid }
+import soundings { Boat, Channel, Depth, Grid }
 import /src/pyramid { Pyramid }
 import /src/route { find_route }
 import /src/samples { River, Sample, can_pass }
 import ./plain_decoder { plain_decode }
 
 type Spare = Int where 0 <= it <= 12
+type Percent = Int where 0 <= it <= 100
 
 // While a boat is lost, each step has to be in a patch that hides part of the deepest boat's route,
 // and a fairway has to get a boat through.
@@ -71,4 +72,33 @@ test "what's left after a shallower boat's fairway goes to the lost boat's route
   expect encoded.lost == boats[1..] and contents.fairway_depth == 200
   expect contents.steps.size > 10
   expect_nothing_cosmetic(survey, channel, [200, 900], 40)
+}
+
+// A cell that's dry or unknown has no water, however high it is.
+fn water(depth: Int?) -> Int { max(depth else 0, 0) }
+
+test "nothing is spent on dry land while any water is hidden" (
+  sample: Sample,
+  dried: Percent,
+  spent: Percent,
+) {
+  // The river falls until about `dried` percent of its range of depths is out of the water.
+  bed = sample.survey()
+  cells = List.filled_by(bed.width * bed.height, i => (i % bed.width, i / bed.width))
+  fall = (cells.map(((x, y)) => water(bed.at(x, y))).max() else 0) * dried / 100
+  survey = Grid.filled_by(bed.width, bed.height, (x, y) => Depth.of((try bed.at(x, y)) - fall))
+
+  channel = sample.channel()
+  boats = [Boat { name: "deepest", draft: max(soundings.controlling_depth(survey, channel), 1) }]
+  exact = soundings.encode(survey, channel, boats, 1 << 30).file
+  contents =
+    plain_decode(soundings.encode(survey, channel, boats, max(exact.size * spent / 100, 8)).file)
+
+  if cells.all(((x, y)) => water(contents.chart.at(x, y)) == water(survey.at(x, y))) { return }
+  for step in contents.steps {
+    // A patch with gaps shows nothing until it's split.
+    expect step.shown.any(
+      ((x, y), depth) => water(survey.at(x, y)) > if step.is_surveyed { water(depth) } else { 0 }
+    )
+  }
 }
