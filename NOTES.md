@@ -17,6 +17,7 @@
 
 ## Other rules
 - Every boat uses the same two ends, and both ends have to be deep enough for it. An end that's unsurveyed makes every boat `too_deep`, and isn't an error.
+- A cell with a depth of 0 or less is dry land. Until all the water is shown, it may decode as unknown, or as higher than it is.
 - A boat that the survey itself stops gets none of the budget.
 - Boats are reported in the order given, repeats included. A draft is at least 1.
 - The same input always gives the same file. It can be a few bytes under its budget, since encoding stops at the first step that doesn't fit.

@@ -35,7 +35,7 @@ Depths are whole numbers from -32,767 to 32,767, in the same unit as the drafts.
 
 ## How the budget is spent
 1. A route is found for the deepest boat that the survey lets through. Each patch that hides part of it gets a plane or is split into quarters, until the route is open.
-2. What's left goes to the patches that hide the most water for each bit, with extra weight on water that a boat could use. With enough budget, the chart is exact.
+2. What's left goes to the patches that hide the most water for each bit, with extra weight on water that a boat could use. Dry land waits until no water is hidden. With enough budget, the chart is exact.
 3. If the first step doesn't fit, the encoder starts again with a *fairway*: a chain of flat patches at a boat's draft, which takes far fewer bits. It picks the deepest boat that it can find one for.
 
 A cell shows the deepest of the planes over it, so added detail never takes water away. The format is described from src/file.stet on.
@@ -65,6 +65,7 @@ These proofs stop before the file. Choosing a flat patch's level, marking the pa
 **Only tested**
 - While a passage is lost, each plane and split in the file is in a patch that hides part of the deepest boat's route.
 - A fairway is only used to let through a boat that the slopes lose. If it serves every boat, what's left goes to the rest of the chart.
+- Nothing is spent on a patch of dry land while any water is hidden.
 - More detail never closes a passage, and a larger budget never loses a boat.
 - The order of the boats, repeats and boats that are too deep make no difference to the file.
 - A large enough budget gives back the survey exactly.

@@ -26,7 +26,7 @@ pub fn compress(survey: Grid, channel: Channel, drafts: [i16], budget: Size) -> 
 
   whole = Patch.whole(survey)
   shoals = Pyramid.new(survey)
-  scale = scale_for(shoals, drafts)
+  scale = scale_for(drafts)
   bits = 8 * budget - file.frame_size(whole)
 
   // The deepest boat's route will do for all the others.
@@ -100,14 +100,7 @@ fn route_for(shoals: Pyramid, channel: Channel, draft: i16) -> Route {
   find_route(shoals, channel, draft) else panic("a draft that can get through has no route")
 }
 
-fn scale_for(shoals: Pyramid, drafts: [i16]) -> Scale {
-  shallowest = shoals.shoal_of(Patch.whole(shoals.survey))
-  blank = if shallowest == grid.unknown { shallowest } else { min(shallowest - 1, 0) }
-
-  // With no boats, no depth is worth more than another.
-  Scale {
-    blank,
-    shallowest_draft: drafts.first() else blank,
-    deepest_draft: drafts.last() else blank,
-  }
+fn scale_for(drafts: [i16]) -> Scale {
+  if drafts.is_empty() { return Scale {} }
+  Scale { shallowest_draft: drafts[0], deepest_draft: drafts[drafts.size - 1] }
 }

@@ -1,6 +1,6 @@
 // Grows the tree of patches, one step at a time, until its bits run out. A step either gives a
 // patch a plane or splits it. The patches that block the route come first, and cosmetic ones wait
-// until none does.
+// until none does. Dry land comes last.
 
 import ./agenda { Agenda }
 import ./fit { fit }
@@ -10,7 +10,7 @@ import ./plane { Plane }
 import ./pyramid { Pyramid }
 import ./relief { Node, flags_size, plane_size }
 import ./route { Route }
-import ./worth { Hidden, Scale }
+import ./worth { Hidden, Scale, flooded }
 
 // Splitting a patch is expected to uncover its hidden water at about this many bits for the lot.
 const bits_to_uncover = 96
@@ -22,6 +22,9 @@ data Leaf { node: u32, patch: Patch, guess: Plane }
 type Step = add_plane(Plane, Int) | split
 
 data Job { leaf: Leaf, step: Step }
+
+// The steps that are waiting, and the leaves that have no more water to show but do have dry land.
+type Work { agenda: Agenda<Job>, dry: List<Leaf> = [] }
 
 type Tree {
   nodes: List<Node>,
@@ -52,7 +55,7 @@ pub fn refine(pyramid: Pyramid, scale: Scale, route: Route?, bits: Int) -> Refin
       else return Refined { nodes: take tree.nodes, is_blocked: true }
   }
 
-  tree.polish(pyramid, scale, leaves)
+  if tree.polish(pyramid, scale, leaves) is some(dry) { _ = tree.polish(pyramid, flooded, dry) }
   Refined { nodes: take tree.nodes, is_blocked: false }
 }
 
@@ -108,41 +111,54 @@ fn Tree.plane_to_unblock(
   if 2 * lack_with_plane <= lack { plane } else { none }
 }
 
-// Takes the steps that uncover the most water for each bit.
-fn Tree.polish(edit self, pyramid: Pyramid, scale: Scale, leaves: [Leaf]) {
-  var agenda = Agenda<Job>.new(), quarters = List<Leaf>()
-  for leaf in leaves { @plan(pyramid, scale, leaf, edit agenda) }
-  while agenda.pop() is some(job) {
+// Takes the steps that uncover the most water for each bit. Returns the leaves with dry land once
+// no water is hidden, or none if the bits ran out before that.
+fn Tree.polish(edit self, pyramid: Pyramid, scale: Scale, leaves: [Leaf]) -> List<Leaf>? {
+  var work = Work { agenda: Agenda<Job>.new() }, quarters = List<Leaf>()
+  for leaf in leaves { @plan(pyramid, scale, leaf, edit work) }
+  while work.agenda.pop() is some(job) {
     match job.step {
       :add_plane(plane, priority) => {
-        leaf = @add_plane(job.leaf, plane) else return
-        if priority > 0 { agenda.push(Job { leaf, step: :split }, priority) }
+        leaf = try @add_plane(job.leaf, plane)
+        work.queue(pyramid, scale, Job { leaf, step: :split }, priority)
       }
       :split => {
-        if not @split(pyramid, job.leaf, edit quarters) { return }
-        for leaf in quarters { @plan(pyramid, scale, leaf, edit agenda) }
+        if not @split(pyramid, job.leaf, edit quarters) { return none }
+        for leaf in quarters { @plan(pyramid, scale, leaf, edit work) }
       }
     }
   }
+
+  take work.dry
 }
 
-// Queues the better step for a leaf, unless it hides nothing.
-fn Tree.plan(self, pyramid: Pyramid, scale: Scale, leaf: Leaf, edit agenda: Agenda<Job>) {
+// A priority of 0 means that the leaf hides no water.
+fn Work.queue(edit self, pyramid: Pyramid, scale: Scale, job: Job, priority: Int) {
+  if priority > 0 {
+    @agenda.push(job, priority)
+  } else if pyramid.shoal_of(job.leaf.patch) <= scale.surface {
+    @dry.push(job.leaf)
+  }
+}
+
+// Queues the better step for a leaf.
+fn Tree.plan(self, pyramid: Pyramid, scale: Scale, leaf: Leaf, edit work: Work) {
   node = @nodes[leaf.node]
   plane = node.plane else (fit(pyramid, leaf.patch, leaf.guess.slope) else return)
   hidden = scale.measure(pyramid.survey, @chart, leaf.patch, plane)
   by_plane = plane_priority(leaf, plane, hidden)
 
-  if not node.is_surveyed {
+  (step, priority): (Step, Int) = if not node.is_surveyed {
     // Nothing shows here until the gaps are split off, but a plane will serve all the parts.
-    priority = split_priority(hidden.if_blank)
-    step: Step = if by_plane is none { :split } else { :add_plane(plane, priority) }
-    agenda.push(Job { leaf, step }, priority)
-  } else if by_plane is some(priority) {
-    agenda.push(Job { leaf, step: :add_plane(plane, split_priority(hidden.with_plane)) }, priority)
-  } else if hidden.now > 0 {
-    agenda.push(Job { leaf, step: :split }, split_priority(hidden.now))
+    by_split = split_priority(hidden.if_blank)
+    (if by_plane is none { :split } else { :add_plane(plane, by_split) }, by_split)
+  } else if by_plane is some(gain) {
+    (:add_plane(plane, split_priority(hidden.with_plane)), gain)
+  } else {
+    (:split, split_priority(hidden.now))
   }
+
+  work.queue(pyramid, scale, Job { leaf, step }, priority)
 }
 
 // Returns the water that a plane uncovers for each bit, or none if a split should do better.

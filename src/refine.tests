@@ -11,7 +11,7 @@ fn refined(sample: Sample, bits: Int) -> (List<Node>, Route?, Grid) {
   shoals = Pyramid.new(survey)
   draft = i16(max(controlling_depth(survey, sample.channel()), 1))
   way = find_route(shoals, sample.channel(), draft)
-  scale = Scale { blank: unknown, shallowest_draft: draft, deepest_draft: draft }
+  scale = Scale { shallowest_draft: draft, deepest_draft: draft }
   nodes = refine(shoals, scale, way, bits).nodes
   bytes = file.write(Patch.whole(survey), nodes)
   (nodes, way, file.read(bytes, survey.cells.size) catch e { panic("{e}") })

@@ -8,12 +8,15 @@ import ./plane { Plane, RowLevel, Tilt, deepened }
 const usable_weight = 8
 
 pub data Scale {
-  // A cell that the chart leaves unknown is scored as if it showed this depth, which is shallower
-  // than every sounding.
-  blank: i16,
-  shallowest_draft: i16,
-  deepest_draft: i16,
+  // Only what's hidden below this depth counts. The default is the water's surface.
+  surface: i16 = 0,
+  // With no boats, no depth is worth more than another.
+  shallowest_draft: i16 = unknown,
+  deepest_draft: i16 = unknown,
 }
+
+// This counts dry land too, as if it were all under water.
+pub const flooded = Scale { surface: unknown }
 
 // The worth of the water that a patch hides: with nothing shown, as it is, and with a new plane.
 pub data Hidden { if_blank: Int = 0, now: Int = 0, with_plane: Int = 0 }
@@ -55,10 +58,11 @@ inline fn Scale.measure_piece(
   Hidden { if_blank, now, with_plane }
 }
 
-// Returns the worth of the water that one cell hides. It's 0 only if the cell is exact or
-// unsurveyed.
+// Returns the worth of the water that one cell hides.
 pub inline fn Scale.hidden(self, sounding: i16, shown: i16) -> i32 {
-  depth = i32(max(shown, @blank))
+  claim (result > 0) == (sounding > shown and sounding > @surface)
+
+  depth = i32(max(shown, @surface))
   lost = max(i32(sounding) - depth, 0)
   usable = max(i32(min(sounding, @deepest_draft)) - depth, 0)
   lost + if sounding >= @shallowest_draft { usable_weight * usable } else { 0 }

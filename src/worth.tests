@@ -1,6 +1,6 @@
 import ./samples { drawn }
 
-const scale = Scale { blank: 0, shallowest_draft: 200, deepest_draft: 300 }
+const scale = Scale { shallowest_draft: 200, deepest_draft: 300 }
 
 fn hidden(sounding: i16, shown: i16) -> i32 { scale.hidden(sounding, shown) }
 
@@ -12,6 +12,8 @@ test hidden {
   200, 190     => 90
   150, unknown => 150
   unknown, 400 => 0
+  -50, -900    => 0  // This is dry.
+  200, -900    => 1800
 }
 
 test "a patch is measured blank, as it is, and with a plane" {
@@ -22,7 +24,7 @@ test "a patch is measured blank, as it is, and with a plane" {
 
 test "a long row of the widest range doesn't overflow" {
   survey = Grid.filled_by(5000, 1, (_, _) => 32_767)
-  widest = Scale { blank: unknown, shallowest_draft: 1, deepest_draft: 32_767 }
+  widest = Scale { surface: unknown, shallowest_draft: 1, deepest_draft: 32_767 }
   measured = widest.measure(survey, Grid.new(5000, 1), Patch.whole(survey), Plane {})
   expect measured.now == 5000 * 9 * 65_535
 }
