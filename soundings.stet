@@ -63,6 +63,19 @@ pub fn encode(survey: Grid, channel: Channel, boats: [Boat], budget: Int) -> Enc
     result.too_deep == boats.filter(boat => not gets_through(boat, survey, channel))
   }
 
+  // The search is given the drafts of the boats that the survey lets through, and no others.
+  claim before compress(_, _, wanted, _) {
+    every boat in boats {
+      gets_through(boat, survey, channel) == any draft in wanted { boat.draft == draft }
+    }
+  }
+
+  claim before compress(_, _, wanted, _) {
+    every draft in wanted {
+      any boat in boats { boat.draft == draft }
+    }
+  }
+
   for end in [channel.from, channel.to] {
     if not survey.has(end.x, end.y) { fail :end_outside_grid(end) }
   }

@@ -19,6 +19,9 @@ pub Grid is Equal
 
 // Returns a grid in which every cell is unknown.
 pub fn Grid.new(width: Side, height: Side) -> Grid {
+  claim result.width == width and result.height == height
+  claim every cell: Cell { result.at(cell.x, cell.y) is none }
+
   Grid { width, height, cells: List.filled(width * height, unknown) }
 }
 
