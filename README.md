@@ -31,12 +31,12 @@ With 40 bytes, Ox is lost and the chart passes 120 cm. With 400, nobody is lost.
 | `decode(file, max_cells)` | Returns the chart. It fails on a damaged file, or one of more than `max_cells`, which is 2^28 by default. |
 | `controlling_depth(grid, channel)` | Returns the deepest draft that can get through a survey or a chart, or 0. |
 
-Depths are whole numbers from -32,767 to 32,767, in the same unit as the drafts. Round soundings down and drafts up. A side can have up to 2^24 cells. A boat is one cell wide, moves between cells that share a side, and needs a depth of at least its draft. NOTES.md has the other choices that the spec left open.
+Depths are whole numbers from -32,767 to 32,767, in the same unit as the drafts. Round soundings down and drafts up. `Depth.of` gives none outside that range, which marks the cell as unsurveyed, so choose a unit that your deepest water fits. A side can have up to 2^24 cells. A boat is one cell wide, moves between cells that share a side, and needs a depth of at least its draft. NOTES.md has the other choices that the spec left open.
 
 ## How the budget is spent
 1. A route is found for the deepest boat that the survey lets through. Each patch that hides part of it gets a plane or is split into quarters, until the route is open.
 2. What's left goes to the patches that hide the most water for each bit, with extra weight on water that a boat could use. Dry land waits until no water is hidden. With enough budget, the chart is exact.
-3. If the first step doesn't fit, the encoder starts again with a *fairway*: a chain of flat patches at a boat's draft, which takes far fewer bits. It picks the deepest boat that it can find one for.
+3. If the first step doesn't fit, the encoder starts again with a *fairway*: a chain of flat patches at a boat's draft, which takes far fewer bits. It tries the deepest boat, and then bisects the others, so it can pass over a boat whose fairway would just fit.
 
 A cell shows the deepest of the planes over it, so added detail never takes water away. The format is described from src/file.stet on.
 
@@ -44,8 +44,9 @@ A cell shows the deepest of the planes over it, so added detail never takes wate
 **Proved**
 - `controlling_depth` is right for every grid and channel: a boat has a way from end to end exactly when its draft is within it. It never panics or runs forever.
 - Whenever `encode` returns, `lost` has exactly the boats that have a way through the survey and none through the decoded file, and `too_deep` has exactly those with none through the survey.
-- `encode` fails only for the two reasons above, and always for those. That the smallest budget is just a blank chart's size is only tested.
-- No file can make `decode` panic or run forever, or return more than `max_cells`. It refuses any whose checksum doesn't match.
+- `encode` fails only for the two reasons above, and always for those. Which error it gives, and that the smallest budget is just a blank chart's size, are only tested.
+- No file can make `decode` panic or run forever, or return more than `max_cells`. It refuses any whose checksum doesn't match. This assumes that the chart fits in memory: a file of 14 bytes can take 600 MB at the default `max_cells`, so lower that on a small machine.
+- A new grid is all unknown, and `set` changes just its cell. That `filled_by` puts each depth in its cell is only tested.
 
 **Checked on every call.** `encode` decodes its own file, and panics rather than return one that breaks these.
 - No cell of the chart is deeper than its sounding.
@@ -62,7 +63,7 @@ It's proved that no file gets past those checks. It isn't proved that the encode
 
 These proofs stop before the file. Choosing a flat patch's level, marking the patches that have gaps, counting bits, and writing patches so that they read back are only tested.
 
-**Only tested**
+**Only tested.** A blank chart that names every passable boat as lost would meet all of the proofs, so how well the budget is spent rests on these.
 - While a passage is lost, each plane and split in the file is in a patch that hides part of the deepest boat's route.
 - A fairway is only used to let through a boat that the slopes lose. If it serves every boat, what's left goes to the rest of the chart.
 - Nothing is spent on a patch of dry land while any water is hidden.
