@@ -1,27 +1,29 @@
 # Notes
 
 ## Open questions about the spec
-- **How wide is a boat?** The spec gives only drafts, so a boat is one cell wide. It moves between cells that share a side, and never squeezes between two corners. So a passage counts as kept even if the chart shows it one cell wide. On the demo's river at 1024 by 256, 500 bytes narrow a way of 73 cells to 1, with nobody lost. Should a boat have a beam?
-- **Does a boat need water to spare?** It passes where the depth equals its draft. A caller who wants clearance under the keel adds it to the draft.
-- **May a surveyed cell decode as unknown?** Yes. The exact outline of a survey may not fit in the budget, and unknown never suggests water.
-- **What if the budget can't reopen a passage?** The spec puts blocking patches first with no exception, so what's left still goes to that passage's route, and the rest of the chart stays coarse or blank. To spend it elsewhere, encode again without that boat.
-- **May listing one boat lose another?** Today it can, at a budget within a few bytes of what the other needs. The search for a fairway bisects the drafts, and a shallower fairway sometimes costs more than a deeper one. The loss is reported. Trying every draft would end this, but takes a search of the survey for each lost draft.
-- **May a larger budget give a coarser chart?** Today it can, though it never loses a boat. Once there's just room to show the route in slopes, they replace the fairway and take bits from the rest of the chart. On that same river, 454 bytes hide 116 cm on average, and 455 hide 167. Keeping the better of the two charts would take a second encoding.
-- **Who is told of a lost passage?** The caller of `encode`. The file holds only depths, so that names take none of its budget.
+- **Does an old decoder have to read new files?** The ticket only asks that old files still decode. Boats of several beams may each need a fairway, and the format had room for one. A decoder from before beams refuses a file with more as damaged, and never misreads it. So update the barges before you list a beam above 1.
 
 ## Rules that must always hold
 1. The chart never shows more water than was sounded.
 2. A place that nobody surveyed is never given a depth.
 3. The file is never larger than its budget.
-4. If my boat could get through on the survey and can't on the chart, it's named as lost. No other boat is.
-5. Nothing is spent on cosmetic detail while a passage is still lost, and later detail never closes one.
+4. A boat that's named in no list can get through the chart at its full beam and draft. A boat that's named is in just one list, and it's the right one: too deep if the survey stops its draft at a beam of 1, too wide if the survey only stops it at its own beam, and lost if only the chart stops it.
+5. Nothing is spent on cosmetic detail while any boat is lost, and later detail never closes a boat's passage.
 6. A file that was damaged on the way is refused, and no file can crash the program that reads it.
 
 ## Other rules
-- Every boat uses the same two ends, and both ends have to be deep enough for it. An end that's unsurveyed makes every boat `too_deep`, and isn't an error.
+- A boat covers a square whose side is its beam. It floats where every cell under it is on the grid, known and deep enough, and moves one cell at a time along a row or a column. It may start in any position that covers one end, and finish in any that covers the other.
+- A boat passes at a depth equal to its draft. A caller who wants clearance under the keel adds it to the draft.
+- Every boat uses the same two ends, and both ends have to be deep enough for it. An end that's unsurveyed makes every boat `too_deep`, and isn't an error. Nor is a beam that's larger than the grid.
+- A surveyed cell may decode as unknown.
 - A cell with a depth of 0 or less is dry land. Until all the water is shown, it may decode as unknown, or as higher than it is.
-- A boat that the survey itself stops gets none of the budget.
-- Boats are reported in the order given, repeats included. A draft is at least 1.
+- A boat that's too deep or too wide makes no difference to the file. Nor do the order of the boats and their repeats.
+- Boats are reported in the order given, repeats included. A draft and a beam are each at least 1.
+- Only the sender is told who is lost. The file holds just depths.
+- A wide boat costs about what its strip of water costs.
+- Leftover bytes go to a passage that's still lost, even if they can't open it. To spend them elsewhere, encode again without that boat.
+- Listing one boat may lose another, and that's reported.
+- A larger budget never loses a boat that a smaller one kept, but it may give a coarser chart.
 - The same input always gives the same file. It can be a few bytes under its budget, since encoding stops at the first step that doesn't fit.
-- A fairway shows just the draft that it was made for, so a boat that draws a little more, and wasn't listed, may find the channel closed.
-- A larger budget never loses a boat that a smaller one kept.
+- If every boat that can get through has a beam of 1, the file is the one that was made before boats had beams. Files from then still decode.
+- A fairway shows just the draft that it was made for, so a boat that draws a little more or is a little wider, and wasn't listed, may find the channel closed.
