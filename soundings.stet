@@ -2,11 +2,13 @@
 
 pub module
 
+import ./src/clearance
 import ./src/compress { compress, read_back, smallest_size }
 import ./src/file
 import ./src/grid
 import ./src/passage
 
+pub type Beam = clearance.Beam
 pub type Cell = grid.Cell
 pub type Channel = passage.Channel
 pub type DecodeError = file.DecodeError
@@ -119,7 +121,7 @@ fn drafts_within(boats: [Boat], depth: Int) -> List<i16> {
 }
 
 spec fn gets_through(boat: Boat, depths: Grid, channel: Channel) -> Bool {
-  passage.is_open(depths, channel, boat.draft)
+  passage.is_open(depths, channel, boat.draft, 1)
 }
 
 // This many cells take 512 MiB.
@@ -136,13 +138,15 @@ pub fn decode(bytes: [u8], max_cells: Int = default_max_cells) -> Grid fails Dec
   file.read(bytes, max_cells)
 }
 
-// Returns the deepest draft that can get from one end of the channel to the other, or 0 if no boat
-// can. A boat moves between cells that share a side.
-pub fn controlling_depth(depths: Grid, channel: Channel) -> Int {
+// Returns the deepest draft that can get from one end of the channel to the other at this beam, or
+// 0 if none can.
+pub fn controlling_depth(depths: Grid, channel: Channel, beam: Beam = 1) -> Int {
   claim never panics
   claim terminates
   claim 0 <= result <= 32_767
-  claim every draft: Draft { passage.is_open(depths, channel, draft) == (draft <= result) }
+  claim every draft: Draft {
+    passage.is_open(depths, channel, draft, beam) == (draft <= result)
+  }
 
-  passage.controlling_depth(depths, channel)
+  passage.controlling_depth(depths, channel, beam)
 }

@@ -9,14 +9,16 @@ spec fn Flood.has(self, x: Int, y: Int) -> Bool {
   stored(@unvisited, x, y) != stored(@source.grid, x, y)
 }
 
+spec fn Flood.avoids(self, finish: Berth) -> Bool {
+  every y in finish.top..finish.bottom {
+    every x in finish.left..finish.right { not @has(x, y) }
+  }
+}
+
 spec fn Flood.borders(self, x: Int, y: Int) -> Bool {
   opaque
 
-  (x == @source.from.x and y == @source.from.y)
-    or @has(x - 1, y)
-    or @has(x + 1, y)
-    or @has(x, y - 1)
-    or @has(x, y + 1)
+  @source.start.has(x, y) or @has(x - 1, y) or @has(x + 1, y) or @has(x, y - 1) or @has(x, y + 1)
 }
 
 spec fn is_listed(spots: [Spot], x: Int, y: Int) -> Bool {
@@ -117,29 +119,40 @@ proof fn border_is_shallow(flood: Flood, x: Int, y: Int, draft: Int) {
   if x >= 0 and flood.borders(x - 1, y) { border_is_shallow(flood, x - 1, y, draft) }
 }
 
-proof fn stays_in_flood(flood: Flood, trip: Trip, at: Int, draft: Int) {
+proof fn stays_in_flood(flood: Flood, trip: Trip, end: Cell, at: Int, draft: Int) {
   require flood.is_complete(draft), flood.waiting[draft].is_empty()
-  require trip.is_possible(flood.source.grid, draft), trip.cells.first() == flood.source.from
+  require trip.joins(flood.source, end.x, end.y, draft)
   require 0 <= at < trip.cells.size
   claim flood.has(trip.cells[at].x, trip.cells[at].y)
   decreases at
 
   cell = trip.cells[at]
-  if at > 0 { stays_in_flood(flood, trip, at - 1, draft) }
+  if at > 0 { stays_in_flood(flood, trip, end, at - 1, draft) }
   border_is_shallow(flood, cell.x, cell.y, draft)
 }
 
+proof fn stays_short(flood: Flood, end: Cell, draft: Int) {
+  require flood.is_complete(draft), flood.waiting[draft].is_empty(), not flood.has(end.x, end.y)
+  claim not reaches(flood.source, end.x, end.y, draft)
+
+  prove every trip: Trip {
+    if trip.joins(flood.source, end.x, end.y, draft) { flood.has(end.x, end.y) }
+  } by {
+    stays_in_flood(flood, trip, end, trip.cells.size - 1, draft)
+  }
+}
+
 // A draft that has run out of cells can't reach one outside the flood, and the next can carry on.
-proof fn is_spent(flood: Flood, to: Cell, draft: Int) {
+proof fn is_spent(flood: Flood, finish: Berth, draft: Int) {
   require flood.is_sound(draft), flood.is_complete(draft), flood.waiting[draft].is_empty()
-  require stored(flood.unvisited, to.x, to.y) > 0
-  claim not reaches(flood.source, to.x, to.y, draft)
+  require flood.avoids(finish)
+  claim not arrives(flood.source, finish, draft)
   claim draft == 1 or flood.is_sound(draft - 1)
   claim draft == 1 or flood.is_complete(draft - 1)
 
-  prove every trip: Trip {
-    if trip.joins(flood.source, to.x, to.y, draft) { flood.has(to.x, to.y) }
+  prove every y in finish.top..finish.bottom {
+    every x in finish.left..finish.right { not reaches(flood.source, x, y, draft) }
   } by {
-    stays_in_flood(flood, trip, trip.cells.size - 1, draft)
+    stays_short(flood, Cell { x, y }, draft)
   }
 }

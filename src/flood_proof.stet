@@ -4,15 +4,17 @@
 
 part of passage
 
-// The grid as it was before the flood, and the cell where that began.
-data Source { grid: Grid, from: Cell }
+// The grid as it was before the flood, and the cells where that began.
+data Source { grid: Grid, start: Berth }
 
 // This falls with each run that's flooded, which is why the flood ends.
 spec fn known_count(grid: Grid) -> Int { grid.cells.count(depth => depth != unknown) }
 
 spec fn Trip.joins(self, source: Source, x: Int, y: Int, draft: Int) -> Bool {
-  @is_possible(source.grid, draft)
-    and @cells.first() == source.from
+  (every cell in @cells { stored(source.grid, cell.x, cell.y) >= draft })
+    and @is_unbroken()
+    and @cells.first() is some(first)
+    and source.start.has(first.x, first.y)
     and @cells.last() is some(end)
     and end.x == x
     and end.y == y
@@ -25,16 +27,17 @@ spec fn reaches(source: Source, x: Int, y: Int, draft: Int) -> Bool {
   any trip: Trip { trip.joins(source, x, y, draft) }
 }
 
-proof fn starts_out(source: Source, draft: Int) {
-  require 0 < draft <= stored(source.grid, source.from.x, source.from.y)
-  claim reaches(source, source.from.x, source.from.y, draft)
-
-  prove Trip { cells: [source.from] }.joins(source, source.from.x, source.from.y, draft)
+spec fn arrives(source: Source, finish: Berth, draft: Int) -> Bool {
+  any y in finish.top..finish.bottom {
+    any x in finish.left..finish.right { reaches(source, x, y, draft) }
+  }
 }
 
-proof fn arrives(grid: Grid, channel: Channel, draft: Int) {
-  claim is_open(grid, channel, draft)
-    == reaches(Source { grid, from: channel.from }, channel.to.x, channel.to.y, draft)
+proof fn starts_out(source: Source, x: Int, y: Int, draft: Int) {
+  require source.start.has(x, y), 0 < draft <= stored(source.grid, x, y)
+  claim reaches(source, x, y, draft)
+
+  prove Trip { cells: [Cell { x, y }] }.joins(source, x, y, draft)
 }
 
 proof fn steps_to(source: Source, x: Int, y: Int, next_x: Int, next_y: Int, draft: Int) {

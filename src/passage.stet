@@ -2,73 +2,94 @@
 
 part flood_proof, flood_limit_proof
 
+import ./clearance { Beam, Berth, berth, clearances, floats, is_clearance }
 import ./grid { Cell, Grid, stored, unknown }
 
 // The two ends of a channel.
 pub data Channel { from: Cell, to: Cell }
 
-// The cells that a boat goes through, in order.
+// The cells that a boat's top left corner goes through, in order.
 pub spec data Trip { cells: List<Cell> }
 
-// A boat moves between cells that share a side, and each has to be at least as deep as its draft.
-pub spec fn Trip.is_possible(self, grid: Grid, draft: Int) -> Bool {
-  (every cell in @cells { grid.at(cell.x, cell.y) is some(depth) and depth >= draft })
-    and every i in 1..@cells.size {
-      (@cells[i].x - @cells[i - 1].x).abs() + (@cells[i].y - @cells[i - 1].y).abs() == 1
-    }
+// A boat moves one cell at a time, along a row or a column, and has to float at each step.
+pub spec fn Trip.is_possible(self, grid: Grid, draft: Int, beam: Int) -> Bool {
+  (every cell in @cells { floats(grid, cell, draft, beam) }) and @is_unbroken()
 }
 
-pub spec fn is_open(grid: Grid, channel: Channel, draft: Int) -> Bool {
-  opaque
-  any trip: Trip {
-    trip.is_possible(grid, draft)
-      and trip.cells.first() == channel.from
-      and trip.cells.last() == channel.to
+pub spec fn Trip.is_unbroken(self) -> Bool {
+  every i in 1..@cells.size {
+    (@cells[i].x - @cells[i - 1].x).abs() + (@cells[i].y - @cells[i - 1].y).abs() == 1
   }
 }
 
-// Returns the deepest draft that can get through, or 0 if no boat can.
-//
-// This floods outward from one end, deepest water first, so one pass answers for every boat.
-pub fn controlling_depth(grid: Grid, channel: Channel) -> Int {
+pub spec fn is_over(corner: Cell, beam: Int, end: Cell) -> Bool {
+  corner.x <= end.x < corner.x + beam and corner.y <= end.y < corner.y + beam
+}
+
+// A boat may start in any position that covers one end, and finish in any that covers the other.
+pub spec fn Trip.runs(self, channel: Channel, beam: Int) -> Bool {
+  @cells.size > 0
+    and is_over(@cells[0], beam, channel.from)
+    and is_over(@cells[@cells.size - 1], beam, channel.to)
+}
+
+pub spec fn is_open(grid: Grid, channel: Channel, draft: Int, beam: Int) -> Bool {
+  opaque
+  any trip: Trip {
+    trip.is_possible(grid, draft, beam) and trip.runs(channel, beam)
+  }
+}
+
+// Returns the deepest draft that can get through at this beam, or 0 if none can.
+pub fn controlling_depth(grid: Grid, channel: Channel, beam: Beam = 1) -> Int {
   claim 0 <= result <= 32_767
-  claim result == 0 or is_open(grid, channel, result)
-  claim not is_open(grid, channel, result + 1)
+  claim result == 0 or is_open(grid, channel, result, beam)
+  claim not is_open(grid, channel, result + 1, beam)
 
   Channel { from, to } = channel
   deepest = min(grid.at(from.x, from.y) else return 0, grid.at(to.x, to.y) else return 0)
-  if deepest <= 0 { return 0 }
+  if deepest <= 0 or beam > min(grid.width, grid.height) { return 0 }
 
+  deepest_between(clearances(grid, beam), berth(grid, from, beam), berth(grid, to, beam), deepest)
+}
+
+// Returns the deepest draft, up to `deepest`, at which a line of cells joins the two berths.
+//
+// This floods outward from one berth, deepest water first, so one pass answers for every draft.
+fn deepest_between(take grid: Grid, start: Berth, finish: Berth, deepest: Int) -> Int {
+  proved require 0 < deepest <= 32_767
+  proved require 0 <= start.left < start.right <= grid.width
+  proved require 0 <= start.top < start.bottom <= grid.height
+  claim 0 <= result <= deepest
+  claim result == 0 or arrives(Source { grid: old grid, start }, finish, result)
+  claim result == deepest or not arrives(Source { grid: old grid, start }, finish, result + 1)
+
+  spec source = Source { grid, start }
   var flood = Flood {
+    source: proof_only(source),
     unvisited: grid,
     waiting: List.filled(deepest + 1, List<Spot>()),
-    source: proof_only(Source { grid, from }),
   }
 
-  flood.waiting[deepest].push(Spot { x: u32(from.x), y: u32(from.y) })
-  proof starts_out(flood.source, deepest)
+  for y in start.top..start.bottom { flood.queue(start.left, start.right, y, i16(deepest)) }
   for draft in reverse 1..deepest + 1 {
-    invariant flood.source == Source { grid, from } and flood.waiting.size == deepest + 1
+    invariant flood.source == source and flood.waiting.size == deepest + 1
 
     // Here `draft` is the last one that was tried, and it didn't get through.
-    invariant not is_open(grid, channel, draft)
+    invariant draft > deepest or not arrives(source, finish, draft)
     invariant draft == 1 or (flood.is_sound(draft - 1) and flood.is_complete(draft - 1))
-    invariant stored(flood.unvisited, to.x, to.y) > 0
+    invariant flood.avoids(finish)
 
     while flood.waiting[draft].pop() is some(spot) {
-      invariant flood.source == Source { grid, from } and flood.waiting.size == deepest + 1
+      invariant flood.source == source and flood.waiting.size == deepest + 1
       invariant flood.is_sound(draft) and flood.is_complete(draft)
-      invariant stored(flood.unvisited, to.x, to.y) > 0
+      invariant flood.avoids(finish)
       decreases (known_count(flood.unvisited), flood.waiting[draft].size)
 
-      flood.fill_run(Int(spot.x), Int(spot.y), i16(draft))
-      if flood.unvisited.at(to.x, to.y) is none {
-        proof arrives(grid, channel, draft)
-        return draft
-      }
+      if flood.fill_run(Int(spot.x), Int(spot.y), i16(draft), finish) { return draft }
     }
 
-    proof is_spent(flood, to, draft)
+    proof is_spent(flood, finish, draft)
   }
 
   0
@@ -86,14 +107,17 @@ type Flood {
 }
 
 // Floods as much of a row as the draft can reach from one cell, and queues the cells around that.
-fn Flood.fill_run(edit self, x: Int, y: Int, draft: i16) {
+// Returns whether any of the run is in `finish`.
+fn Flood.fill_run(edit self, x: Int, y: Int, draft: i16, finish: Berth) -> Bool {
   proved require @is_sound(draft) and reaches(@source, x, y, draft)
   proved require @is_complete_but(x, y, draft)
   claim @source == old @source and @waiting.size == old @waiting.size
   claim @is_sound(draft) and @is_complete(draft)
   claim self == old self or known_count(@unvisited) < known_count(old @unvisited)
+  claim if result { arrives(@source, finish, draft) }
+  claim if not result and (old self).avoids(finish) { @avoids(finish) }
 
-  if @unvisited.stored_at(x, y) < draft { return }
+  if @unvisited.stored_at(x, y) < draft { return false }
 
   (start, end) = take_run(edit @unvisited, x, y, draft)
   if start > 0 { @queue(start - 1, start, y, draft) }
@@ -107,6 +131,8 @@ fn Flood.fill_run(edit self, x: Int, y: Int, draft: i16) {
   prove has_spread(old self, self, run) and has_queued_around(old self, self, run)
   proof stays_sound(old self, self, run, x)
   proof stays_complete(old self, self, run, x)
+
+  finish.top <= y < finish.bottom and max(start, finish.left) < min(end, finish.right)
 }
 
 // Finds the longest run of deep cells through x and y, makes it unknown, and returns its ends.

@@ -1,4 +1,4 @@
-import ./samples { Sample, can_pass, corner_to_corner, drawn }
+import ./samples { Sample, SmallBeam, can_pass, corner_to_corner, drawn }
 
 fn depth_across(map: Str) -> Int {
   grid = drawn(map)
@@ -24,4 +24,22 @@ test "the controlling draft gets through, and nothing deeper does" (sample: Samp
   depth = controlling_depth(grid, sample.channel())
   expect depth == 0 or can_pass(grid, sample.channel(), depth)
   expect not can_pass(grid, sample.channel(), depth + 1)
+}
+
+test "the same holds at any beam" (sample: Sample, beam: SmallBeam) {
+  grid = sample.survey()
+  depth = controlling_depth(grid, sample.channel(), beam)
+  expect depth == 0 or can_pass(grid, sample.channel(), depth, beam)
+  expect not can_pass(grid, sample.channel(), depth + 1, beam)
+}
+
+test "a boat may start in either of two positions that it can't move between" {
+  // Two squares of four share just the middle cell. The deeper one leads nowhere.
+  grid = drawn("99...\n99555\n.5555")
+  middle = Cell { x: 1, y: 1 }
+  (near, far) = (Cell { x: 0, y: 0 }, Cell { x: 4, y: 2 })
+  expect controlling_depth(grid, Channel { from: middle, to: near }, 2) == 900
+  expect controlling_depth(grid, Channel { from: middle, to: far }, 2) == 500
+  expect controlling_depth(grid, Channel { from: far, to: middle }, 2) == 500
+  expect controlling_depth(grid, Channel { from: near, to: far }, 2) == 0
 }

@@ -12,6 +12,7 @@ pub fn drawn(map: Str) -> Grid {
 
 pub type Bed = sloping | rough | holed | extreme | steep | stepped
 pub type SmallSide = Int where 1 <= it <= 24
+pub type SmallBeam = Int where 1 <= it <= 9
 
 // What a generated test needs for a small survey and a channel in it.
 pub data Sample { bed: Bed, width: SmallSide, height: SmallSide, seed: u32 }
@@ -66,17 +67,32 @@ pub fn is_within(chart: Grid, other: Grid) -> Bool {
   chart.width == other.width and chart.height == other.height
 }
 
-// The model, which tries every step from every cell that the boat can reach.
-pub fn can_pass(grid: Grid, channel: Channel, draft: Int) -> Bool {
-  var reached = Set<(Int, Int)>(), to_try: List<(Int, Int)> = [(channel.from.x, channel.from.y)]
+// The model, which tries every step from every position that the boat can reach.
+pub fn can_pass(grid: Grid, channel: Channel, draft: Int, beam: Int = 1) -> Bool {
+  var reached = Set<(Int, Int)>()
+  var to_try = square(channel.from.x - beam + 1, channel.from.y - beam + 1, beam)
   while to_try.pop() is some((x, y)) {
-    if grid.at(x, y) is some(depth) and depth >= draft and not reached.has((x, y)) {
+    if not reached.has((x, y)) and is_afloat(grid, x, y, draft, beam) {
       reached.add((x, y))
       to_try.extend([(x - 1, y), (x + 1, y), (x, y - 1), (x, y + 1)])
     }
   }
 
-  reached.has((channel.to.x, channel.to.y))
+  reached.any(((x, y)) => x <= channel.to.x < x + beam and y <= channel.to.y < y + beam)
+}
+
+pub fn is_afloat(grid: Grid, left: Int, top: Int, draft: Int, beam: Int) -> Bool {
+  for y in top..top + beam {
+    for x in left..left + beam {
+      if (grid.at(x, y) else return false) < draft { return false }
+    }
+  }
+
+  true
+}
+
+fn square(left: Int, top: Int, side: Int) -> List<(Int, Int)> {
+  List.filled_by(side * side, i => (left + i % side, top + i / side))
 }
 
 pub type RiverLength = Int where 16 <= it <= 64

@@ -1,0 +1,38 @@
+// Boats that are wider than one cell, on surveys whose answers were worked out by hand.
+
+import soundings { Cell, Channel, Depth, Grid, controlling_depth }
+
+fn between(from_x: Int, from_y: Int, to_x: Int, to_y: Int) -> Channel {
+  Channel { from: Cell { x: from_x, y: from_y }, to: Cell { x: to_x, y: to_y } }
+}
+
+// This is README.md's.
+fn trench() -> Grid {
+  Grid.filled_by(200, 40, (_, y) => if y < 2 { none } else { Depth.of(300 - 12 * (y - 21).abs()) })
+}
+
+const along_the_trench = between(0, 21, 199, 21)
+
+test "a wider boat has less depth in the trench" {
+  depths = [1, 2, 3, 4, 38, 39, 41, Int.max_value()].map(
+    beam => controlling_depth(trench(), along_the_trench, beam)
+  )
+  expect depths == [300, 288, 288, 276, 72, 0, 0, 0]
+  expect controlling_depth(trench(), along_the_trench) == 300
+}
+
+fn depths_past(snag: Depth?, beams: [Int]) -> List<Int> {
+  survey = Grid.filled_by(20, 5, (x, y) => if (x, y) == (10, 2) { snag } else { 300 })
+  beams.map(beam => controlling_depth(survey, between(0, 2, 19, 2), beam))
+}
+
+test "one cell in midstream stops a boat that can't go round it" {
+  expect depths_past(none, [1, 2, 3]) == [300, 300, 0]
+  expect depths_past(150, [2, 3, 5, 6]) == [300, 150, 150, 0]
+}
+
+test "nothing gets to an end that's off the grid" {
+  (x, y) = each((-1, 21), (200, 21), (0, 40), (Int.max_value(), Int.min_value()))
+  channel = each(between(0, 21, x, y), between(x, y, 0, 21))
+  expect controlling_depth(trench(), channel, each(1, 3)) == 0
+}
