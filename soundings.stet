@@ -150,3 +150,16 @@ pub fn controlling_depth(depths: Grid, channel: Channel, beam: Beam = 1) -> Int 
 
   passage.controlling_depth(depths, channel, beam)
 }
+
+// Returns the widest beam that can get from one end of the channel to the other at this draft, or 0
+// if none can.
+pub fn controlling_width(depths: Grid, channel: Channel, draft: Draft) -> Int {
+  claim never panics
+  claim terminates
+  claim 0 <= result <= min(depths.width, depths.height)
+  claim every beam: Beam {
+    passage.is_open(depths, channel, draft, beam) == (beam <= result)
+  }
+
+  passage.controlling_width(depths, channel, draft)
+}

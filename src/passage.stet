@@ -53,6 +53,26 @@ pub fn controlling_depth(grid: Grid, channel: Channel, beam: Beam = 1) -> Int {
   deepest_between(clearances(grid, beam), berth(grid, from, beam), berth(grid, to, beam), deepest)
 }
 
+// Returns the widest beam that can get through at this draft, or 0 if none can. A narrower boat can
+// follow wherever a wider one goes, which lets this bisect.
+pub fn controlling_width(grid: Grid, channel: Channel, draft: Int) -> Int {
+  require draft > 0
+  claim 0 <= result <= min(grid.width, grid.height)
+  claim result == 0 or is_open(grid, channel, draft, result)
+  claim not is_open(grid, channel, draft, result + 1)
+
+  var passing = 0, stopped = min(grid.width, grid.height) + 1
+  while passing + 1 < stopped {
+    invariant passing == 0 or is_open(grid, channel, draft, passing)
+    invariant not is_open(grid, channel, draft, stopped)
+
+    beam = (passing + stopped) / 2
+    if controlling_depth(grid, channel, beam) >= draft { passing = beam } else { stopped = beam }
+  }
+
+  passing
+}
+
 // Returns the deepest draft, up to `deepest`, at which a line of cells joins the two berths.
 //
 // This floods outward from one berth, deepest water first, so one pass answers for every draft.

@@ -43,3 +43,11 @@ test "a boat may start in either of two positions that it can't move between" {
   expect controlling_depth(grid, Channel { from: far, to: middle }, 2) == 500
   expect controlling_depth(grid, Channel { from: near, to: far }, 2) == 0
 }
+
+test "the controlling beam gets through, and nothing wider does" (sample: Sample, spare: u8) {
+  grid = sample.survey()
+  draft = max(controlling_depth(grid, sample.channel()) - spare, 1)
+  width = controlling_width(grid, sample.channel(), draft)
+  expect width == 0 or can_pass(grid, sample.channel(), draft, width)
+  expect not can_pass(grid, sample.channel(), draft, width + 1)
+}
