@@ -6,7 +6,7 @@ import ./src/clearance
 import ./src/compress { compress, read_back, smallest_size }
 import ./src/file
 import ./src/grid
-import ./src/passage
+import ./src/passage { Hull }
 
 pub type Beam = clearance.Beam
 pub type Cell = grid.Cell
@@ -19,15 +19,18 @@ pub type Side = grid.Side
 // How deep a boat sits, in the unit of the depths.
 pub type Draft = Int where it > 0
 
-pub data Boat { name: Text, draft: Draft }
+// A boat covers a square of `beam` cells on a side, whichever way it's heading.
+pub data Boat { name: Text, draft: Draft, beam: Beam = 1 }
 
-// Each list of boats is in the order that they were given.
+// A boat is in one list at most, and each is in the order that the boats were given.
 pub data Encoded {
   file: List<u8>,
   // The boats that can get through on the survey, but not on the chart that the file holds.
   lost: List<Boat>,
-  // The boats that can't get through even on the survey.
+  // The boats whose draft can't get through the survey, even at a beam of 1.
   too_deep: List<Boat>,
+  // The boats whose draft can get through the survey at a beam of 1, but not at their own.
+  too_wide: List<Boat> = [],
 }
 
 // `budget_below` has the smallest budget that would do.
@@ -62,19 +65,35 @@ pub fn encode(survey: Grid, channel: Channel, boats: [Boat], budget: Int) -> Enc
   }
 
   claim if succeeds {
-    result.too_deep == boats.filter(boat => not gets_through(boat, survey, channel))
+    result.too_deep == boats.filter(boat => not draft_gets_through(boat, survey, channel))
   }
 
-  // The search is given the drafts of the boats that the survey lets through, and no others.
+  claim if succeeds {
+    result.too_wide == boats.filter(
+      boat => draft_gets_through(boat, survey, channel) and not gets_through(boat, survey, channel)
+    )
+  }
+
+  // No boat sets out unwarned and runs aground, and none is given two reasons to stay.
+  claim if succeeds {
+    chart = decode(result.file, survey.width * survey.height)
+    every boat in boats {
+      warnings =
+        Int(result.lost.has(boat)) + Int(result.too_deep.has(boat)) + Int(result.too_wide.has(boat))
+      warnings == 1 or (warnings == 0 and gets_through(boat, chart, channel))
+    }
+  }
+
+  // The search is given the hulls of the boats that the survey lets through, and no others.
   claim before compress(_, _, wanted, _) {
     every boat in boats {
-      gets_through(boat, survey, channel) == any draft in wanted { boat.draft == draft }
+      gets_through(boat, survey, channel) == any hull in wanted { boat.has(hull) }
     }
   }
 
   claim before compress(_, _, wanted, _) {
-    every draft in wanted {
-      any boat in boats { boat.draft == draft }
+    every hull in wanted {
+      any boat in boats { boat.has(hull) }
     }
   }
 
@@ -84,43 +103,75 @@ pub fn encode(survey: Grid, channel: Channel, boats: [Boat], budget: Int) -> Enc
 
   if budget < smallest_size(survey) { fail :budget_below(smallest_size(survey)) }
 
-  surveyed_depth = controlling_depth(survey, channel)
-  drafts = drafts_within(boats, surveyed_depth)
-  bytes = compress(survey, channel, drafts, min(budget, 1 << 56))  // No list of bytes is longer.
+  surveyed = Limits.new(survey, channel, boats)
+  passing = boats.filter(boat => surveyed.admit(boat))
+  bytes = compress(survey, channel, hulls_of(passing), min(budget, 1 << 56))  // No list is longer.
 
   // The promises are checked, and the report is made, on what the receiver will really see.
   chart = read_back(bytes, survey)
   if bytes.size > budget { panic("the file is over its budget") }
   if not chart.errs_shallow_of(survey) { panic("the file shows water that wasn't sounded") }
 
-  charted_depth = controlling_depth(chart, channel)
+  charted = Limits.new(chart, channel, passing)
   Encoded {
     file: bytes,
-    lost: boats.filter(boat => charted_depth < boat.draft <= surveyed_depth),
-    too_deep: boats.filter(boat => boat.draft > surveyed_depth),
+    lost: passing.filter(boat => not charted.admit(boat)),
+    too_deep: boats.filter(boat => not surveyed.admit_draft(boat)),
+    too_wide: boats.filter(boat => surveyed.admit_draft(boat) and not surveyed.admit(boat)),
   }
 }
 
-// Returns each draft that's no deeper than `depth`, once, in rising order. The claims leave
-// just one answer, so it can't depend on the order of the boats.
-fn drafts_within(boats: [Boat], depth: Int) -> List<i16> {
-  claim result.strictly_sorted((a, b) => a < b)
-  claim every draft in result {
-    draft <= depth and any boat in boats { boat.draft == draft }
+// A grid's controlling depth at a beam of 1, and at that of each boat.
+data Limits { depth_by_beam: Map<Int, Int> }
+
+// Boats of one beam share a search, however many there are.
+fn Limits.new(depths: Grid, channel: Channel, boats: [Boat]) -> Limits {
+  claim every boat in boats {
+    result.depth_by_beam.has(1)
+      and result.depth_by_beam.has(boat.beam)
+      and result.admit(boat) == gets_through(boat, depths, channel)
+      and result.admit_draft(boat) == draft_gets_through(boat, depths, channel)
   }
 
-  claim every boat in boats {
-    if boat.draft <= depth {
-      any draft in result { boat.draft == draft }
+  var depth_by_beam = Map<Int, Int>()
+  depth_by_beam[1] = controlling_depth(depths, channel)
+  for boat in boats {
+    if not depth_by_beam.has(boat.beam) {
+      depth_by_beam[boat.beam] = controlling_depth(depths, channel, boat.beam)
     }
   }
 
-  var drafts = boats.filter(boat => boat.draft <= depth).map(boat => i16(boat.draft)).sorted()
-  drafts.dedup()
-  drafts
+  Limits { depth_by_beam }
 }
 
+fn Limits.admit(self, boat: Boat) -> Bool { boat.draft <= @depth_by_beam[boat.beam] }
+
+fn Limits.admit_draft(self, boat: Boat) -> Bool { boat.draft <= @depth_by_beam[1] }
+
+// Returns each boat's hull, once, in rising order. The claims leave just one answer, so it can't
+// depend on the order of the boats.
+fn hulls_of(boats: [Boat]) -> List<Hull> {
+  claim result.strictly_sorted((a, b) => a < b)
+  claim every hull in result {
+    any boat in boats { boat.has(hull) }
+  }
+
+  claim every boat in boats {
+    any hull in result { boat.has(hull) }
+  }
+
+  var hulls = boats.map(boat => Hull { beam: boat.beam, draft: i16(boat.draft) }).sorted()
+  hulls.dedup()
+  hulls
+}
+
+spec fn Boat.has(self, hull: Hull) -> Bool { @beam == hull.beam and @draft == hull.draft }
+
 spec fn gets_through(boat: Boat, depths: Grid, channel: Channel) -> Bool {
+  passage.is_open(depths, channel, boat.draft, boat.beam)
+}
+
+spec fn draft_gets_through(boat: Boat, depths: Grid, channel: Channel) -> Bool {
   passage.is_open(depths, channel, boat.draft, 1)
 }
 

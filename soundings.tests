@@ -1,9 +1,10 @@
 import random
-import ./src/samples { River, Sample, can_pass, corner_to_corner, drawn, is_within }
+import ./src/samples { River, Sample, SmallBeam, can_pass, corner_to_corner, drawn, is_within }
 
 type Budget = Int where 8 <= it <= 400
 type SmallDraft = Int where 1 <= it <= 500
 type Drafts = List<SmallDraft> where it.size <= 4
+type Sizes = List<(SmallDraft, SmallBeam)> where it.size <= 5
 
 const plenty = Int.max_value()
 
@@ -25,6 +26,30 @@ test "the file fits, errs shallow, and names just the boats that it stops" (
   expect encoded.too_deep == boats.filter(boat => not can_pass(survey, channel, boat.draft))
   expect encoded.lost == boats.filter(
     boat => can_pass(survey, channel, boat.draft) and not can_pass(chart, channel, boat.draft)
+  )
+}
+
+test "boats with beams are each named in the right list, or in none" (
+  sample: Sample,
+  sizes: Sizes,
+  budget: Budget,
+) {
+  survey = sample.survey()
+  channel = sample.channel()
+  boats = sizes.map(((draft, beam)) => Boat { name: "{draft} by {beam}", draft, beam })
+  encoded = encode(survey, channel, boats, budget)
+  chart = decode(encoded.file)
+
+  expect encoded.file.size <= budget
+  expect is_within(chart, survey)
+  expect encoded.too_deep == boats.filter(boat => not can_pass(survey, channel, boat.draft))
+  expect encoded.too_wide == boats.filter(
+    boat => can_pass(survey, channel, boat.draft)
+      and not can_pass(survey, channel, boat.draft, boat.beam)
+  )
+  expect encoded.lost == boats.filter(
+    boat => can_pass(survey, channel, boat.draft, boat.beam)
+      and not can_pass(chart, channel, boat.draft, boat.beam)
   )
 }
 

@@ -3,7 +3,7 @@
 import ./fairway { Fairway }
 import ./file
 import ./grid { Grid }
-import ./passage { Channel, controlling_depth }
+import ./passage { Channel, Hull, controlling_depth }
 import ./patch { Patch }
 import ./pyramid { Pyramid }
 import ./refine { refine }
@@ -19,11 +19,12 @@ pub fn smallest_size(survey: Grid) -> Int {
   (file.frame_size(whole) + flags_size(whole, false)).ceil_div(8)
 }
 
-// The drafts are those that can get through on the survey.
-pub fn compress(survey: Grid, channel: Channel, drafts: [i16], budget: Size) -> List<u8> {
+// The hulls are those that can get through on the survey.
+pub fn compress(survey: Grid, channel: Channel, hulls: [Hull], budget: Size) -> List<u8> {
   require budget >= smallest_size(survey)
-  proved require drafts.strictly_sorted((a, b) => a < b)
+  proved require hulls.strictly_sorted((a, b) => a < b)
 
+  drafts = hulls.map(hull => hull.draft).sorted()
   whole = Patch.whole(survey)
   shoals = Pyramid.new(survey)
   scale = scale_for(drafts)

@@ -8,6 +8,11 @@ import ./grid { Cell, Grid, stored, unknown }
 // The two ends of a channel.
 pub data Channel { from: Cell, to: Cell }
 
+// The size of a boat. Hulls are ordered by beam, and then by draft.
+pub data Hull { beam: Beam, draft: i16 }
+
+pub Hull is Ordered
+
 // The cells that a boat's top left corner goes through, in order.
 pub spec data Trip { cells: List<Cell> }
 

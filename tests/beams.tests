@@ -1,9 +1,16 @@
 // Boats that are wider than one cell, on surveys whose answers were worked out by hand.
 
-import soundings { Cell, Channel, Depth, Grid, controlling_depth, controlling_width }
+import soundings {
+  Boat, Cell, Channel, Depth, Grid, controlling_depth, controlling_width, decode, encode,
+}
 
 fn between(from_x: Int, from_y: Int, to_x: Int, to_y: Int) -> Channel {
   Channel { from: Cell { x: from_x, y: from_y }, to: Cell { x: to_x, y: to_y } }
+}
+
+// Each size is a draft and a beam.
+fn fleet(sizes: [(Int, Int)]) -> List<Boat> {
+  sizes.map(((draft, beam)) => Boat { name: "{draft} by {beam}", draft, beam })
 }
 
 // This is README.md's.
@@ -50,4 +57,15 @@ test "nothing gets to an end that's off the grid" {
   channel = each(between(0, 21, x, y), between(x, y, 0, 21))
   expect controlling_depth(trench(), channel, each(1, 3)) == 0
   expect controlling_width(trench(), channel, 1) == 0
+}
+
+test "each boat that the trench stops is named for the right reason" {
+  boats = fleet([(120, 31), (120, 32), (295, 1), (295, 2), (301, 50), (120, 1000)])
+  (budget, lost) = each((100_000, fleet([])), (8, fleet([(120, 31), (295, 1)])))
+  expect encode(trench(), along_the_trench, boats, 7) fails :budget_below(8)
+
+  encoded = encode(trench(), along_the_trench, boats, budget)
+  expect encoded.lost == lost
+  expect encoded.too_deep == fleet([(301, 50)])
+  expect encoded.too_wide == fleet([(120, 32), (295, 2), (120, 1000)])
 }
