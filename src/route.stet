@@ -148,3 +148,19 @@ fn walk(edit cells: List<Cell>, from: Cell, to: Cell) {
     cells.push(at)
   }
 }
+
+// Returns the largest patches that are deep enough all over and hold some of these cells.
+pub fn squares_over(pyramid: Pyramid, cells: [Cell], draft: i16) -> List<Patch> {
+  claim every square in result { square.is_deep(pyramid.survey, draft) }
+
+  var squares = List<Patch>(), seen = Set<Patch>(), last: Patch? = none
+  for cell in cells {
+    if last is some(square) and square.has(cell) { continue }
+    square = deep_square(pyramid, cell, draft) else panic("a track crosses a shallow cell")
+    if not seen.has(square) { squares.push(square) }
+    seen.add(square)
+    last = square
+  }
+
+  squares
+}
