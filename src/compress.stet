@@ -9,6 +9,7 @@ import ./pyramid { Pyramid }
 import ./refine { refine }
 import ./relief { flags_size }
 import ./route { Route, find_route }
+import ./track { find_track }
 import ./worth { Scale }
 
 // Returns the size in bytes of a file that shows nothing.
@@ -30,9 +31,8 @@ pub fn compress(survey: Grid, channel: Channel, hulls: [Hull], budget: Size) -> 
   scale = scale_for(drafts)
   bits = 8 * budget - file.frame_size(whole)
 
-  // The deepest boat's route will do for all the others.
-  way = drafts.last().map(draft => route_for(shoals, channel, draft))
-  sloping = refine(shoals, scale, way, bits)
+  tracks = hardest(hulls).map(hull => find_track(shoals, channel, hull))
+  sloping = refine(shoals, scale, tracks, bits)
   bytes = file.write(whole, sloping.nodes)
   if not sloping.is_blocked { return bytes }
 
@@ -41,12 +41,30 @@ pub fn compress(survey: Grid, channel: Channel, hulls: [Hull], budget: Size) -> 
   charted_depth = controlling_depth(read_back(bytes, survey), channel)
   flats = deepest_fairway(shoals, channel, drafts, charted_depth, bits - flags_size(whole, false))
     else return bytes
-  still_blocked = if flats.depth == drafts.last() { none } else { way }
+  still_blocked = if flats.depth == drafts.last() { tracks[..0] } else { tracks[..] }
   file.write(
     whole,
     refine(shoals, scale, still_blocked, bits - flats.bit_count(whole)).nodes,
     flats,
   )
+}
+
+// Returns the hulls that no other is both as wide and as deep as, with the deepest first. Their
+// tracks will do for all the others.
+fn hardest(hulls: [Hull]) -> List<Hull> {
+  proved require hulls.strictly_sorted((a, b) => a < b)
+  claim every hull in result { hulls.has(hull) }
+  claim every hull in hulls {
+    any kept in result { kept.beam >= hull.beam and kept.draft >= hull.draft }
+  }
+
+  var kept = List<Hull>()
+  for hull in reverse hulls {
+    if kept.last() is some(wider) and wider.draft >= hull.draft { continue }
+    kept.push(hull)
+  }
+
+  kept.reversed()
 }
 
 // Returns the chart in a file that was made from this survey.

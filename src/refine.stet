@@ -1,6 +1,6 @@
 // Grows the tree of patches, one step at a time, until its bits run out. A step either gives a
-// patch a plane or splits it. The patches that block the route come first, and cosmetic ones wait
-// until none does. Dry land comes last.
+// patch a plane or splits it. The patches that block a boat's track come first, and cosmetic
+// ones wait until none does. Dry land comes last.
 
 import ./agenda { Agenda }
 import ./fit { fit }
@@ -9,7 +9,7 @@ import ./patch { Patch }
 import ./plane { Plane }
 import ./pyramid { Pyramid }
 import ./relief { Node, flags_size, plane_size }
-import ./route { Route }
+import ./track { Track }
 import ./worth { Hidden, Scale, flooded }
 
 // Splitting a patch is expected to uncover its hidden water at about this many bits for the lot.
@@ -33,12 +33,12 @@ type Tree {
   bits_left: Int,
 }
 
-// `is_blocked` says that the bits ran out before all of the route was shown.
+// `is_blocked` says that the bits ran out before all of the tracks were shown.
 pub data Refined { nodes: List<Node>, is_blocked: Bool }
 
 // Returns a tree that takes no more than `bits`. It stops at the first step that doesn't fit, so a
 // larger budget only ever adds to the same tree.
-pub fn refine(pyramid: Pyramid, scale: Scale, route: Route?, bits: Int) -> Refined {
+pub fn refine(pyramid: Pyramid, scale: Scale, tracks: [Track], bits: Int) -> Refined {
   require bits >= flags_size(Patch.whole(pyramid.survey), false)
 
   whole = Patch.whole(pyramid.survey)
@@ -50,8 +50,8 @@ pub fn refine(pyramid: Pyramid, scale: Scale, route: Route?, bits: Int) -> Refin
 
   root = Leaf { node: 0, patch: whole, guess: Plane {} }
   var leaves: List<Leaf> = [root]
-  if route is some(way) {
-    leaves = tree.unblock(pyramid, way, root)
+  for track in tracks {
+    leaves = tree.unblock(pyramid, track, root)
       else return Refined { nodes: take tree.nodes, is_blocked: true }
   }
 
@@ -59,18 +59,24 @@ pub fn refine(pyramid: Pyramid, scale: Scale, route: Route?, bits: Int) -> Refin
   Refined { nodes: take tree.nodes, is_blocked: false }
 }
 
-// Refines each patch that hides part of the route, largest first. Returns all the leaves once the
-// route is open, or none if the bits ran out before that.
-fn Tree.unblock(edit self, pyramid: Pyramid, route: Route, root: Leaf) -> List<Leaf>? {
+// Refines each patch that hides part of a track's strip, largest first. Returns all the leaves once
+// the track is open, or none if the bits ran out before that.
+fn Tree.unblock(edit self, pyramid: Pyramid, track: Track, root: Leaf) -> List<Leaf>? {
+  draft = track.hull.draft
   var leaves = List<Leaf>(), quarters = List<Leaf>(), to_check = Deque<(Leaf, List<Cell>)>()
-  to_check.push_back((root, route.cells))
-  while to_check.pop_front() is some((leaf, cells)) {
-    node = @nodes[leaf.node]
-    shallows = cells.filter(cell => @chart.stored_at(cell.x, cell.y) < route.draft)
-    if cells.is_empty() or (node.is_surveyed and shallows.is_empty()) {
+  to_check.push_back((root, track.strip()))
+  while to_check.pop_front() is some((reached, cells)) {
+    // An earlier track may have given the patch a plane, or split it.
+    node = @nodes[reached.node]
+    leaf = Leaf { ..reached, guess: node.plane else reached.guess }
+    is_whole = node.first_quarter == 0
+
+    shallows = cells.filter(cell => @chart.stored_at(cell.x, cell.y) < draft)
+    if is_whole and (cells.is_empty() or (node.is_surveyed and shallows.is_empty())) {
       leaves.push(leaf)
-    } else if node.plane is none
-        and @plane_to_unblock(pyramid, leaf, shallows, route.draft) is some(plane) {
+    } else if is_whole
+        and node.plane is none
+        and @plane_to_unblock(pyramid, leaf, shallows, draft) is some(plane) {
       to_check.push_front((try @add_plane(leaf, plane), cells))
     } else {
       if not @split(pyramid, leaf, edit quarters) { return none }
@@ -83,8 +89,8 @@ fn Tree.unblock(edit self, pyramid: Pyramid, route: Route, root: Leaf) -> List<L
   leaves
 }
 
-// Returns a plane for a patch that blocks the route, or none if it's better just to split it. Only
-// the route's cells count, or a plane that did nothing for them would be cosmetic detail.
+// Returns a plane for a patch that blocks a track, or none if it's better just to split it. Only
+// the strip's cells count, or a plane that did nothing for them would be cosmetic detail.
 fn Tree.plane_to_unblock(
   self,
   pyramid: Pyramid,
@@ -96,7 +102,7 @@ fn Tree.plane_to_unblock(
   Leaf { patch, guess, .. } = leaf
   plane = try fit(pyramid, patch, guess.slope)
 
-  // How much water the route lacks, now and with the plane.
+  // How much water the strip lacks, now and with the plane.
   var lack = 0, lack_with_plane = 0
   for cell in shallows {
     shown = Int(max(@chart.stored_at(cell.x, cell.y), 0))
@@ -181,15 +187,18 @@ fn Tree.add_plane(edit self, leaf: Leaf, plane: Plane) -> Leaf? {
   Leaf { ..leaf, guess: plane }
 }
 
-// Sets `quarters` to the new leaves, or returns false if they don't fit.
+// Sets `quarters` to the patch's quarters, or returns false if they're new and don't fit.
 fn Tree.split(edit self, pyramid: Pyramid, leaf: Leaf, edit quarters: List<Leaf>) -> Bool {
+  earlier = @nodes[leaf.node].first_quarter
+  first = if earlier == 0 { @nodes.size } else { Int(earlier) }
   quarters.clear()
   for number in 0..4 {
     patch = leaf.patch.quarter(number) else continue
     guess = leaf.guess.within(leaf.patch, patch)
-    quarters.push(Leaf { node: u32(@nodes.size + quarters.size), patch, guess })
+    quarters.push(Leaf { node: u32(first + quarters.size), patch, guess })
   }
 
+  if earlier != 0 { return true }
   is_surveyed = @nodes[leaf.node].is_surveyed
   if not @spend(quarters.sum(quarter => flags_size(quarter.patch, is_surveyed))) { return false }
   @nodes[leaf.node].first_quarter = u32(@nodes.size)

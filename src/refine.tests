@@ -1,7 +1,8 @@
 import ./file
-import ./passage { controlling_depth }
-import ./route { find_route }
-import ./samples { Sample, can_pass }
+import ./passage { Hull, controlling_depth }
+import ./route { Route, find_route }
+import ./samples { Sample, SmallBeam, can_pass }
+import ./track { find_track }
 
 type Bits = Int where 3 <= it <= 2000
 
@@ -12,7 +13,13 @@ fn refined(sample: Sample, bits: Int) -> (List<Node>, Route?, Grid) {
   draft = i16(max(controlling_depth(survey, sample.channel()), 1))
   way = find_route(shoals, sample.channel(), draft)
   scale = Scale { shallowest_draft: draft, deepest_draft: draft }
-  nodes = refine(shoals, scale, way, bits).nodes
+  tracks: List<Track> = if way is some(route) {
+    [Track { hull: Hull { beam: 1, draft }, corners: route.cells }]
+  } else {
+    []
+  }
+
+  nodes = refine(shoals, scale, tracks, bits).nodes
   bytes = file.write(Patch.whole(survey), nodes)
   (nodes, way, file.read(bytes, survey.cells.size) catch e { panic("{e}") })
 }
@@ -49,4 +56,24 @@ test "more bits never take water away, so detail can't close a passage" (
   more: Bits,
 ) {
   expect refined(sample, bits).2.errs_shallow_of(refined(sample, bits + more).2)
+}
+
+test "a tree that isn't blocked opens every track, and takes no more than its bits" (
+  sample: Sample,
+  beams: (SmallBeam, SmallBeam),
+  bits: Bits,
+) {
+  survey = sample.survey()
+  channel = sample.channel()
+  shoals = Pyramid.new(survey)
+  hulls = [1, beams.0, beams.1]
+    .map(beam => Hull { beam, draft: i16(controlling_depth(survey, channel, beam)) })
+    .filter(hull => hull.draft > 0)
+  tree = refine(shoals, Scale {}, hulls.map(hull => find_track(shoals, channel, hull)), bits)
+  bytes = file.write(Patch.whole(survey), tree.nodes)
+  chart = file.read(bytes, survey.cells.size)
+
+  expect bytes.size <= (file.frame_size(Patch.whole(survey)) + bits).ceil_div(8)
+  expect chart.errs_shallow_of(survey)
+  expect tree.is_blocked or hulls.all(hull => can_pass(chart, channel, hull.draft, hull.beam))
 }
