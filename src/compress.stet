@@ -42,11 +42,9 @@ pub fn compress(survey: Grid, channel: Channel, hulls: [Hull], budget: Size) -> 
   flats = deepest_fairway(shoals, channel, drafts, charted_depth, bits - flags_size(whole, false))
     else return bytes
   still_blocked = if flats.depth == drafts.last() { tracks[..0] } else { tracks[..] }
-  file.write(
-    whole,
-    refine(shoals, scale, still_blocked, bits - flats.bit_count(whole)).nodes,
+  file.write(whole, refine(shoals, scale, still_blocked, bits - flats.bit_count(whole)).nodes, [
     flats,
-  )
+  ])
 }
 
 // Returns the hulls that no other is both as wide and as deep as, with the deepest first. Their

@@ -8,7 +8,7 @@ test "a boat is never lost if the budget has room for its fairway" (sample: Samp
 
   whole = Patch.whole(survey)
   flats = Fairway { depth: draft, squares: route_for(Pyramid.new(survey), channel, draft).squares }
-  budget = file.write(whole, [relief.Node { is_surveyed: false }], flats).size + spare % 16
+  budget = file.write(whole, [relief.Node { is_surveyed: false }], [flats]).size + spare % 16
   bytes = compress(survey, channel, [Hull { beam: 1, draft }], budget)
   expect bytes.size <= budget and can_pass(read_back(bytes, survey), channel, draft)
 }

@@ -14,6 +14,7 @@ import ./patch { Patch }
 import ./plane { Plane }
 
 const depth_order = 8
+const large_area = 1024
 
 // The squares are patches of the grid, and don't overlap.
 pub data Fairway { depth: i16 where it > 0, squares: List<Patch> }
@@ -44,8 +45,25 @@ pub fn Fairway.bit_count(self, whole: Patch) -> Int {
   8 * out.out.size + out.pending
 }
 
-// Reads a fairway, and deepens the chart to it.
+// Reads a fairway and any that follow it, and deepens the chart to them. The last is followed by
+// padding or by nothing, so no bit is spent to say that it's the last.
 pub fn paint(edit input: Reader, edit chart: Grid) {
+  var large = Map<Patch, i16>()
+  loop {
+    invariant every square, _ in large { square.is_in(chart) }
+    decreases input.remaining()
+
+    paint_one(edit input, edit chart, edit large)
+    if input.remaining() == 0 or (input.peek() & 1) == 0 { break }
+    _ = read_flag(edit input)
+  }
+
+  for square, depth in large { Plane { level: depth }.paint(edit chart, square) }
+}
+
+// A large square is only noted, with the most that any fairway shows there. Otherwise a hostile
+// file could have the whole chart painted again for each 12 bits.
+fn paint_one(edit input: Reader, edit chart: Grid, edit large: Map<Patch, i16>) {
   depth = i16.of(read_unsigned(edit input, depth_order)) else fail BadNumber {}
   var unread: List<Patch> = [Patch.whole(chart)]
   while unread.pop() is some(patch) {
@@ -53,10 +71,12 @@ pub fn paint(edit input: Reader, edit chart: Grid) {
     decreases input.remaining()
 
     if not read_flag(edit input) { continue }
-    if patch.is_one_cell() or read_flag(edit input) {
+    if not patch.is_one_cell() and not read_flag(edit input) {
+      for number in reverse 0..4 { unread.push(patch.quarter(number) else continue) }
+    } else if Int(patch.width) * patch.height < large_area {
       Plane { level: depth }.paint(edit chart, patch)
     } else {
-      for number in reverse 0..4 { unread.push(patch.quarter(number) else continue) }
+      large[patch] = max(large.get(patch) else depth, depth)
     }
   }
 }

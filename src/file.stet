@@ -4,7 +4,7 @@
 //   bits      packed lowest first, and padded with zeros to a whole byte:
 //               the grid's width and height, each less 1, as codes of order 6 (codes.stet)
 //               the sloping patches (relief.stet)
-//               a 1 and a fairway (fairway.stet), or a 0
+//               a 1 before each fairway (fairway.stet), or a 0 if there are none
 //   4 bytes   the CRC-32 of all that, lowest byte first. A flipped bit could otherwise add water
 
 import crc
@@ -31,19 +31,27 @@ DecodeError is Shown {
   }
 }
 
-// Returns how many bits a file takes, apart from its patches, its fairway and its padding.
+// Returns how many bits a file takes, apart from its patches, its fairways and its padding.
 pub fn frame_size(whole: Patch) -> Int {
   sides = unsigned_size(whole.width - 1, side_order) + unsigned_size(whole.height - 1, side_order)
   8 + sides + 1 + 8 * checksum_size
 }
 
-pub fn write(whole: Patch, nodes: [Node], flats: Fairway? = none) -> List<u8> {
+// Returns how many bits some fairways add to a file. The frame has room for the first one's flag.
+pub fn fairways_size(whole: Patch, fairways: [Fairway]) -> Int {
+  fairways.sum(flats => flats.bit_count(whole)) + max(fairways.size - 1, 0)
+}
+
+pub fn write(whole: Patch, nodes: [Node], fairways: [Fairway] = []) -> List<u8> {
   var out = Writer.append_to([tag])
   put_unsigned(edit out, whole.width - 1, side_order)
   put_unsigned(edit out, whole.height - 1, side_order)
   relief.write(edit out, nodes, whole)
-  put_flag(edit out, flats is not none)
-  if flats is some(chain) { chain.write(edit out, whole) }
+  if fairways.is_empty() { put_flag(edit out, false) }
+  for flats in fairways {
+    put_flag(edit out, true)
+    flats.write(edit out, whole)
+  }
 
   var bytes = out.finish()
   bytes.put_le32(crc.crc32(0, bytes))

@@ -40,9 +40,45 @@ test "a fairway deepens what the planes show, even in a patch with gaps" {
   whole = Patch.whole(Grid.new(4, 1))
   flats = Fairway { depth: 200, squares: [Patch { x: 2, y: 0, width: 2, height: 1 }] }
   plane = Plane { level: 100, slope: Slope { across: 800 } }
-  expect read(write(whole, [Node { is_surveyed: false }], flats), 4) == drawn("..22")
-  expect read(write(whole, [Node { is_surveyed: true, plane }], flats), 4).cells
+  expect read(write(whole, [Node { is_surveyed: false }], [flats]), 4) == drawn("..22")
+  expect read(write(whole, [Node { is_surveyed: true, plane }], [flats]), 4).cells
     == [-300, -100, 200, 300]
+}
+
+test "where fairways overlap, a cell gets the deepest" {
+  // The decoder treats small and large squares differently.
+  side = i32(each(1, 64))
+  (left, right) = (
+    Patch { x: 0, y: 0, width: side, height: side },
+    Patch { x: side, y: 0, width: side, height: side },
+  )
+  whole = Patch { ..left, width: 2 * side }
+  fairways: List<Fairway> = [
+    Fairway { depth: 300, squares: [left] },
+    Fairway { depth: 100, squares: [whole] },
+    Fairway { depth: 200, squares: [left, right] },
+  ]
+
+  bytes = write(whole, [Node { is_surveyed: false }], each(copy fairways, fairways.reversed()))
+  expect read(bytes, 1 << 20)
+    == Grid.filled_by(2 * side, side, (x, _) => if x < side { 300 } else { 200 })
+}
+
+test "fairways read back and take the bits that were counted, wherever the last one ends" {
+  whole = Patch.whole(Grid.new(4, 1))
+  fairways = List.filled_by(each(1..=17), i => Fairway { depth: i16(i + 1), squares: [whole] })
+  bytes = write(whole, [Node { is_surveyed: false }], fairways)
+  expect bytes.size
+    == (
+      frame_size(whole) + relief.flags_size(whole, false) + fairways_size(whole, fairways)
+    ).ceil_div(8)
+  expect read(bytes, 4) == Grid.filled_by(4, 1, (_, _) => fairways.size)
+}
+
+test "a small file can't have a large chart painted again and again" {
+  whole = Patch { x: 0, y: 0, width: 2048, height: 2048 }
+  fairways = List.filled_by(30_000, i => Fairway { depth: i16(i + 1), squares: [whole] })
+  expect read(write(whole, [Node { is_surveyed: false }], fairways), 1 << 22).at(9, 9) == 30_000
 }
 
 test "a flipped bit is refused wherever it is" {

@@ -24,7 +24,7 @@ data Surface { level: Int = 0, across: Int = 0, down: Int = 0 }
 // A plane or a split. `shown` has each cell of its patch, and what the planes showed before it.
 pub data Step { is_surveyed: Bool, shown: Map<(Int, Int), Int> }
 
-pub data Contents { chart: Grid, steps: List<Step>, fairway_depth: Int? }
+pub data Contents { chart: Grid, steps: List<Step>, fairway_depths: List<Int> }
 
 type Decoder {
   bytes: List<u8>,
@@ -40,15 +40,19 @@ pub fn plain_decode(bytes: List<u8>) -> Contents {
   height = decoder.unsigned(6) + 1
   whole = Area { x: 0, y: 0, width, height }
   decoder.sloping(whole, Surface {}, false)
-  fairway_depth = if decoder.flag() { decoder.unsigned(8) } else { none }
-  if fairway_depth is some(depth) { decoder.flat(whole, depth) }
+  var fairway_depths = List<Int>()
+  while decoder.position < 8 * (bytes.size - 4) and decoder.flag() {
+    depth = decoder.unsigned(8)
+    fairway_depths.push(depth)
+    decoder.flat(whole, depth)
+  }
 
   chart = Grid.filled_by(width, height, (x, y) => {
     depth = try decoder.depths.get((x, y))
     if depth < -32_767 { none } else { min(depth, 32_767) }
   })
 
-  Contents { chart, steps: decoder.steps, fairway_depth }
+  Contents { chart, steps: decoder.steps, fairway_depths }
 }
 
 fn Decoder.note_step(edit self, area: Area, is_surveyed: Bool) {

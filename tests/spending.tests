@@ -24,7 +24,8 @@ fn expect_nothing_cosmetic(survey: Grid, channel: Channel, drafts: [Int], budget
     expect shown.any(depth => depth < deepest or not step.is_surveyed)
   }
 
-  if contents.fairway_depth is some(depth) {
+  expect contents.fairway_depths.size <= 1
+  for depth in contents.fairway_depths {
     expect drafts.has(depth) and can_pass(contents.chart, channel, depth)
   }
 }
@@ -69,7 +70,7 @@ test "what's left after a shallower boat's fairway goes to the lost boat's route
   boats = [Boat { name: "Wren", draft: 200 }, Boat { name: "Ox", draft: 900 }]
   encoded = soundings.encode(survey, channel, boats, 40)
   contents = plain_decode(encoded.file)
-  expect encoded.lost == boats[1..] and contents.fairway_depth == 200
+  expect encoded.lost == boats[1..] and contents.fairway_depths == [200]
   expect contents.steps.size > 10
   expect_nothing_cosmetic(survey, channel, [200, 900], 40)
 }
