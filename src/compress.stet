@@ -7,9 +7,10 @@ import ./passage { Channel, Hull, controlling_depth }
 import ./patch { Patch }
 import ./pyramid { Pyramid }
 import ./refine { refine }
-import ./relief { flags_size }
+import ./relief { Node, flags_size }
 import ./route { Route, find_route }
 import ./track { find_track }
+import ./turns { Laid, lay_fairways }
 import ./worth { Scale }
 
 // Returns the size in bytes of a file that shows nothing.
@@ -36,15 +37,25 @@ pub fn compress(survey: Grid, channel: Channel, hulls: [Hull], budget: Size) -> 
   bytes = file.write(whole, sloping.nodes)
   if not sloping.is_blocked { return bytes }
 
-  // There isn't room to show the route in slopes. Start again with a fairway, if one can let more
-  // boats through, and leave what's over to the boats that are deeper still.
+  // There isn't room to show the tracks in slopes, so start again with fairways.
+  fairway_bits = bits - flags_size(whole, false)
+  if hulls.any(hull => hull.beam > 1) {
+    Laid { fairways, is_blocked } = lay_fairways(shoals, channel, hulls, tracks, fairway_bits)
+    if is_blocked {
+      return file.write(whole, [Node { is_surveyed: false }], fairways)
+    }
+
+    detail = refine(shoals, scale, [], bits - file.fairways_size(whole, fairways))
+    return file.write(whole, detail.nodes, fairways)
+  }
+
+  // Boats of one cell can share one fairway. Use it if it lets more of them through, and leave
+  // what's over to the boats that are deeper still.
   charted_depth = controlling_depth(read_back(bytes, survey), channel)
-  flats = deepest_fairway(shoals, channel, drafts, charted_depth, bits - flags_size(whole, false))
-    else return bytes
+  flats = deepest_fairway(shoals, channel, drafts, charted_depth, fairway_bits) else return bytes
   still_blocked = if flats.depth == drafts.last() { tracks[..0] } else { tracks[..] }
-  file.write(whole, refine(shoals, scale, still_blocked, bits - flats.bit_count(whole)).nodes, [
-    flats,
-  ])
+  rest = refine(shoals, scale, still_blocked, bits - flats.bit_count(whole))
+  file.write(whole, rest.nodes, [flats])
 }
 
 // Returns the hulls that no other is both as wide and as deep as, with the deepest first. Their

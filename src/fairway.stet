@@ -19,6 +19,10 @@ const large_area = 1024
 // The squares are patches of the grid, and don't overlap.
 pub data Fairway { depth: i16 where it > 0, squares: List<Patch> }
 
+pub spec fn Fairway.is_deep(self, survey: Grid) -> Bool {
+  every square in @squares { square.is_deep(survey, @depth) }
+}
+
 pub fn Fairway.write(self, edit out: Writer, whole: Patch) {
   put_unsigned(edit out, @depth, depth_order)
   write_patch(edit out, whole, @squares)

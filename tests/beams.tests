@@ -4,6 +4,7 @@ import codec
 import soundings {
   Boat, Cell, Channel, Depth, Grid, controlling_depth, controlling_width, decode, encode,
 }
+import /src/samples { can_pass }
 
 fn between(from_x: Int, from_y: Int, to_x: Int, to_y: Int) -> Channel {
   Channel { from: Cell { x: from_x, y: from_y }, to: Cell { x: to_x, y: to_y } }
@@ -80,6 +81,15 @@ fn island() -> Grid {
 
 const past_the_island = between(0, 12, 63, 12)
 
+test "two boats get through on different sides of an island" {
+  encoded = encode(island(), past_the_island, fleet([(350, 1), (150, 6)]), 300)
+  expect encoded.lost == [] and encoded.too_deep == [] and encoded.too_wide == []
+
+  chart = decode(encoded.file)
+  expect controlling_depth(chart, past_the_island, 1) >= 350
+  expect controlling_depth(chart, past_the_island, 6) >= 150
+}
+
 test "order, repeats and boats that the island stops make no difference to the file" {
   boats = fleet([(150, 7), (150, 6), (450, 1), (350, 1), (350, 2), (150, 6)])
   budget = each(300, 20, 60, 90)
@@ -87,6 +97,21 @@ test "order, repeats and boats that the island stops make no difference to the f
   expect encoded.file == encode(island(), past_the_island, fleet([(350, 1), (150, 6)]), budget).file
   expect encoded.too_deep == fleet([(450, 1)])
   expect encoded.too_wide == fleet([(150, 7), (350, 2)])
+}
+
+test "at each budget the island loses just the boats that its chart stops, and none that it kept" {
+  boats = fleet([(350, 1), (150, 6)])
+  expect encode(island(), past_the_island, boats, 8).lost == boats
+
+  var lost = boats
+  for budget in 8..=1000 {
+    encoded = encode(island(), past_the_island, boats, budget)
+    chart = decode(encoded.file)
+    expect encoded.lost
+      == boats.filter(boat => not can_pass(chart, past_the_island, boat.draft, boat.beam))
+    expect encoded.lost.all(boat => lost.has(boat))
+    lost = encoded.lost
+  }
 }
 
 test "boats of one cell get the files that they did before there were beams" {

@@ -1,0 +1,95 @@
+// Gives fairways to a fleet that has wide boats, when there isn't room to show its tracks in
+// slopes.
+//
+// A fairway can let through wider boats than it was made for, and so can several together. To swap
+// one for another could therefore lose a boat. So the fairways come in an order that doesn't depend
+// on the budget, and more bits only add to them, until there's room for every boat.
+
+import ./fairway { Fairway }
+import ./file { fairways_size }
+import ./grid { Grid }
+import ./passage { Channel, Hull, controlling_depth }
+import ./patch { Patch }
+import ./plane { Plane }
+import ./pyramid { Pyramid }
+import ./route { squares_over }
+import ./track { Track, find_track }
+
+// `is_blocked` says that the bits ran out before every boat had had its turn.
+pub data Laid { fairways: List<Fairway>, is_blocked: Bool }
+
+// The tracks are those that will do for all of the hulls, which are in rising order.
+pub fn lay_fairways(
+  shoals: Pyramid,
+  channel: Channel,
+  hulls: [Hull],
+  tracks: [Track],
+  bits: Int,
+) -> Laid {
+  for_all = lay_in_turn(shoals, channel, tracks.map(track => track.hull), tracks, bits)
+  if for_all.is_blocked {
+    lay_in_turn(shoals, channel, turns(hulls), tracks, bits)
+  } else {
+    for_all
+  }
+}
+
+// Returns the hulls that get a fairway of their own, in order. One serves the shallower hulls of
+// its beam too, so for each beam these are the 1st, 2nd, 4th, 8th and so on, and the last.
+// Otherwise a long list of drafts would spend the budget on showing the same water over and over.
+fn turns(hulls: [Hull]) -> List<Hull> {
+  var chosen = List<Hull>()
+  for alike in hulls.chunks_by(hull => hull.beam) {
+    for i, hull in alike {
+      if (i + 1).is_power_of_two() or i + 1 == alike.size { chosen.push(hull) }
+    }
+  }
+
+  chosen
+}
+
+// Gives each hull that's still stopped a fairway over what the earlier ones left too shallow. The
+// first that doesn't fit gets what's left.
+fn lay_in_turn(
+  shoals: Pyramid,
+  channel: Channel,
+  hulls: [Hull],
+  found: [Track],
+  bits: Int,
+) -> Laid {
+  claim every flats in result.fairways { flats.is_deep(shoals.survey) }
+
+  whole = Patch.whole(shoals.survey)
+  var fairways = List<Fairway>(), chart = Grid.new(whole.width, whole.height)
+  for hull in hulls {
+    if controlling_depth(chart, channel, hull.beam) >= hull.draft { continue }
+
+    track = found.first_where(known => known.hull == hull) else find_track(shoals, channel, hull)
+    shallows = track.strip().filter(cell => chart.stored_at(cell.x, cell.y) < hull.draft)
+    squares = squares_over(shoals, shallows, hull.draft)
+    flag_size = Int(not fairways.is_empty())
+    room = bits - fairways_size(whole, fairways) - flag_size
+    fitting = fitting_count(whole, hull.draft, squares, room)
+    if fitting > 0 {
+      fairways.push(Fairway { depth: hull.draft, squares: squares[..fitting] })
+    }
+
+    if fitting < squares.size { return Laid { fairways, is_blocked: true } }
+
+    for square in squares { Plane { level: hull.draft }.paint(edit chart, square) }
+  }
+
+  Laid { fairways, is_blocked: false }
+}
+
+// Returns how many of the squares, from the first on, a fairway can show in `bits`.
+fn fitting_count(whole: Patch, depth: i16, squares: [Patch], bits: Int) -> Int {
+  var fitting = 0, too_many = squares.size + 1, tried = squares.size
+  while fitting + 1 < too_many {
+    flats = Fairway { depth, squares: copy squares[..tried] }
+    if flats.bit_count(whole) <= bits { fitting = tried } else { too_many = tried }
+    tried = (fitting + too_many) / 2
+  }
+
+  fitting
+}
