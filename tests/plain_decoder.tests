@@ -24,13 +24,22 @@ data Surface { level: Int = 0, across: Int = 0, down: Int = 0 }
 // A plane or a split. `shown` has each cell of its patch, and what the planes showed before it.
 pub data Step { is_surveyed: Bool, shown: Map<(Int, Int), Int> }
 
-pub data Contents { chart: Grid, steps: List<Step>, fairway_depths: List<Int> }
+// A flat patch of a fairway.
+pub data Square { depth: Int, cells: List<(Int, Int)> }
+
+pub data Contents {
+  chart: Grid,
+  steps: List<Step>,
+  fairway_depths: List<Int>,
+  squares: List<Square>,
+}
 
 type Decoder {
   bytes: List<u8>,
   position: Int = 8,
   depths: Map<(Int, Int), Int> = Map(),
   steps: List<Step> = [],
+  squares: List<Square> = [],
 }
 
 // It trusts its input. Taking a List keeps `stet test` from giving it damaged files.
@@ -52,7 +61,7 @@ pub fn plain_decode(bytes: List<u8>) -> Contents {
     if depth < -32_767 { none } else { min(depth, 32_767) }
   })
 
-  Contents { chart, steps: decoder.steps, fairway_depths }
+  Contents { chart, steps: decoder.steps, fairway_depths, squares: decoder.squares }
 }
 
 fn Decoder.note_step(edit self, area: Area, is_surveyed: Bool) {
@@ -100,7 +109,11 @@ fn Decoder.sloping(edit self, area: Area, guess: Surface, was_surveyed: Bool) {
 
 fn Decoder.flat(edit self, area: Area, level: Int) {
   if not @flag() { return }
-  if area.width * area.height == 1 or @flag() { return @deepen(area, Surface { level }) }
+  if area.width * area.height == 1 or @flag() {
+    @squares.push(Square { depth: level, cells: cells(area) })
+    return @deepen(area, Surface { level })
+  }
+
   for part in quarters(area) { @flat(part, level) }
 }
 

@@ -1,0 +1,183 @@
+// How the budget is shared among boats of several beams.
+
+import random
+import soundings {
+  Boat, Cell, Channel, Depth, Grid, controlling_depth, controlling_width, decode, encode,
+}
+import /src/passage { Hull }
+import /src/pyramid { Pyramid }
+import /src/samples { River, Sample, can_pass, is_within }
+import /src/track { find_track }
+import ./plain_decoder { plain_decode }
+
+fn sized(draft: Int, beam: Int) -> Boat { Boat { name: "{draft} by {beam}", draft, beam } }
+
+// Returns up to six boats that the survey lets through, some of them only just.
+fn passing_fleet(survey: Grid, channel: Channel, seed: u32) -> List<Boat> {
+  var rng = random.stream(seed, 2), boats = List<Boat>()
+  widest = controlling_width(survey, channel, 1)
+  for _ in 0..if widest == 0 { 0 } else { rng.between(2, 6) } {
+    beam = rng.between(1, min(widest, 7))
+    deepest = controlling_depth(survey, channel, beam)
+    boats.push(sized(if rng.chance(0.3) { deepest } else { rng.between(1, deepest) }, beam))
+  }
+
+  boats
+}
+
+// Tries each budget until a little after every boat is kept.
+fn expect_no_boat_lost_again(survey: Grid, channel: Channel, boats: [Boat]) {
+  var lost = copy boats, spare = 0, budget = 8
+  while spare < 10 {
+    encoded = encode(survey, channel, boats, budget)
+    expect encoded.lost.all(boat => lost.has(boat))
+    expect encoded.file.size >= budget - 14 or decode(encoded.file) == survey
+    lost = encoded.lost
+    spare += Int(lost.is_empty())
+    budget += 1
+  }
+}
+
+test "on a river, a larger budget never loses a boat of any beam" (river: River) {
+  set_time_limit(120s)
+  survey = river.survey()
+  channel = river.channel()
+  expect_no_boat_lost_again(survey, channel, passing_fleet(survey, channel, river.seed))
+}
+
+test "on any bed, a larger budget never loses a boat of any beam" (sample: Sample) {
+  set_time_limit(120s)
+  survey = sample.survey()
+  channel = sample.channel()
+  expect_no_boat_lost_again(survey, channel, passing_fleet(survey, channel, sample.seed))
+}
+
+test "a wide boat that gets through on a narrow one's fairway isn't lost to a deeper fairway" {
+  // The first boat's fairway is the whole survey. The second's is a line along row 5.
+  survey = Grid.filled_by(64, 16, (_, y) => if y == 5 { 400 } else { 100 + 50 * (y % 2) })
+  channel = Channel { from: Cell { x: 0, y: 5 }, to: Cell { x: 63, y: 5 } }
+  boats = [sized(100, 1), sized(400, 1), sized(100, 16)]
+  expect encode(survey, channel, boats, 10).lost == [sized(400, 1)]
+  expect_no_boat_lost_again(survey, channel, boats)
+}
+
+test "order, repeats and boats that can't get through make no difference" (
+  river: River,
+  budget: u8,
+) {
+  survey = river.survey()
+  channel = river.channel()
+  boats = passing_fleet(survey, channel, river.seed)
+  stopped = boats.map(boat => sized(controlling_depth(survey, channel, boat.beam) + 1, boat.beam))
+  var mixed = boats + stopped + boats, rng = random.new(river.seed)
+  rng.shuffle(edit mixed)
+  expect encode(survey, channel, mixed, 8 + budget).file
+    == encode(survey, channel, boats, 8 + budget).file
+}
+
+test "with room to spare, a fleet's chart is the survey" (sample: Sample) {
+  survey = sample.survey()
+  boats = passing_fleet(survey, sample.channel(), sample.seed)
+  expect decode(encode(survey, sample.channel(), boats, 1 << 30).file) == survey
+}
+
+test "while a boat is lost, the file has only fairways, and each square is on a boat's strip" (
+  river: River,
+  spare: u8,
+) {
+  survey = river.survey()
+  channel = river.channel()
+  boats = passing_fleet(survey, channel, river.seed)
+  if boats.all(boat => boat.beam == 1) { return }
+
+  shoals = Pyramid.new(survey)
+  strips = boats.map(
+    boat => find_track(shoals, channel, Hull { beam: boat.beam, draft: i16(boat.draft) }).strip()
+  )
+  for budget in 8 + spare % 16..200 by 16 {
+    encoded = encode(survey, channel, boats, budget)
+    contents = plain_decode(encoded.file)
+    expect contents.chart == decode(encoded.file) and is_within(contents.chart, survey)
+    expect encoded.lost
+      == boats.filter(boat => not can_pass(contents.chart, channel, boat.draft, boat.beam))
+    if encoded.lost == [] { continue }
+
+    expect contents.steps.is_empty()
+    for square in contents.squares {
+      expect any i, boat in boats {
+        boat.draft == square.depth and strips[i].any(cell => square.cells.has((cell.x, cell.y)))
+      }
+    }
+  }
+}
+
+// Three canals join two basins, and each is the only way for one boat. The narrower, the deeper.
+// Below them is a lumpy lake that leads nowhere.
+fn canals() -> Grid {
+  Grid.filled_by(64, 64, (x, y) => match y {
+    33.. => 2000 + 900 * ((x / 4 + y / 4) % 3)
+    32 => 0
+    _ if x < 8 or x >= 56 => 500
+    3 => 400
+    9..=11 => 300
+    17..=21 => 200
+    else => 0
+  })
+}
+
+const along_the_canals = Channel { from: Cell { x: 0, y: 0 }, to: Cell { x: 63, y: 0 } }
+
+test "the narrowest boat is served first, then the shallowest of a beam, and the lake last" {
+  survey = canals()
+  boats = [sized(300, 1), sized(400, 1), sized(200, 5)]
+  var reports = List<List<Boat>>()
+  for budget in 8..200 {
+    encoded = encode(survey, along_the_canals, boats, budget)
+    reports.push_unique(encoded.lost)
+    chart = decode(encoded.file)
+    is_lake_shown = any y in 33..64 {
+      any x in 0..64 { chart.at(x, y) is not none }
+    }
+
+    expect encoded.lost == [] or not is_lake_shown
+    expect budget < 199 or is_lake_shown
+  }
+
+  expect reports == [copy boats[..], copy boats[1..], copy boats[2..], []]
+}
+
+// Returns the smallest budget that loses nobody.
+fn budget_for(survey: Grid, channel: Channel, boats: [Boat]) -> Int {
+  var too_small = 10, enough = 1 << 12
+  while too_small + 1 < enough {
+    budget = (too_small + enough) / 2
+    encoded = encode(survey, channel, boats, budget)
+    expect encoded.too_deep == [] and encoded.too_wide == []
+    if encoded.lost == [] { enough = budget } else { too_small = budget }
+  }
+
+  enough
+}
+
+test "boats cost no more together than apart, and one that can follow another costs nothing" {
+  survey = canals()
+  boats = [sized(400, 1), sized(300, 3), sized(200, 5)]
+  together = budget_for(survey, along_the_canals, boats)
+  expect together < boats.sum(boat => budget_for(survey, along_the_canals, [boat]))
+  expect together
+    == budget_for(survey, along_the_canals, boats[..] + [sized(250, 2), sized(100, 5)])
+}
+
+test "on a reach with gaps, a wide boat costs about what a narrow one does" {
+  var rng = random.new(1)
+  survey = Grid.filled_by(1000, 120, (_, y) => {
+    if rng.chance(0.01) { none } else { Depth.of(400 - (y - 60) * (y - 60) / 10 + rng.below(10)) }
+  })
+
+  channel = Channel { from: Cell { x: 0, y: 60 }, to: Cell { x: 999, y: 60 } }
+  expect [1, 3, 5].all(beam => budget_for(survey, channel, [sized(280, beam)]) < 180)
+  for budget in [340, 700, 1500] {
+    chart = decode(encode(survey, channel, [sized(280, 3)], budget).file)
+    expect controlling_width(chart, channel, 280) >= 3
+  }
+}
