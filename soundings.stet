@@ -105,6 +105,7 @@ pub fn encode(survey: Grid, channel: Channel, boats: [Boat], budget: Int) -> Enc
 
   surveyed = Limits.new(survey, channel, boats)
   passing = boats.filter(boat => surveyed.admit(boat))
+  prove passing == boats.filter(boat => gets_through(boat, survey, channel))
   bytes = compress(survey, channel, hulls_of(passing), min(budget, 1 << 56))  // No list is longer.
 
   // The promises are checked, and the report is made, on what the receiver will really see.
@@ -112,13 +113,25 @@ pub fn encode(survey: Grid, channel: Channel, boats: [Boat], budget: Int) -> Enc
   if bytes.size > budget { panic("the file is over its budget") }
   if not chart.errs_shallow_of(survey) { panic("the file shows water that wasn't sounded") }
 
-  charted = Limits.new(chart, channel, passing)
+  proof passage.eases(survey, channel)
+  proof filters_twice(
+    boats,
+    boat => gets_through(boat, survey, channel),
+    boat => not gets_through(boat, chart, channel),
+  )
   Encoded {
     file: bytes,
-    lost: passing.filter(boat => not charted.admit(boat)),
+    lost: stopped_by(chart, channel, passing),
     too_deep: boats.filter(boat => not surveyed.admit_draft(boat)),
     too_wide: boats.filter(boat => surveyed.admit_draft(boat) and not surveyed.admit(boat)),
   }
+}
+
+fn stopped_by(chart: Grid, channel: Channel, boats: [Boat]) -> List<Boat> {
+  claim result == boats.filter(boat => not gets_through(boat, chart, channel))
+
+  charted = Limits.new(chart, channel, boats)
+  boats.filter(boat => not charted.admit(boat))
 }
 
 // A grid's controlling depth at a beam of 1, and at that of each boat.
@@ -135,7 +148,14 @@ fn Limits.new(depths: Grid, channel: Channel, boats: [Boat]) -> Limits {
 
   var depth_by_beam = Map<Int, Int>()
   depth_by_beam[1] = controlling_depth(depths, channel)
-  for boat in boats {
+  for at, boat in boats {
+    invariant depth_by_beam.has(1) and every done in boats[..at] { depth_by_beam.has(done.beam) }
+    invariant every beam, depth in depth_by_beam {
+      every draft: Draft {
+        passage.is_open(depths, channel, draft, beam) == (draft <= depth)
+      }
+    }
+
     if not depth_by_beam.has(boat.beam) {
       depth_by_beam[boat.beam] = controlling_depth(depths, channel, boat.beam)
     }
@@ -163,6 +183,10 @@ fn hulls_of(boats: [Boat]) -> List<Hull> {
   var hulls = boats.map(boat => Hull { beam: boat.beam, draft: i16(boat.draft) }).sorted()
   hulls.dedup()
   hulls
+}
+
+proof fn filters_twice(boats: [Boat], first: fn(Boat) -> Bool, second: fn(Boat) -> Bool) {
+  claim boats.filter(first).filter(second) == boats.filter(boat => first(boat) and second(boat))
 }
 
 spec fn Boat.has(self, hull: Hull) -> Bool { @beam == hull.beam and @draft == hull.draft }
@@ -199,6 +223,7 @@ pub fn controlling_depth(depths: Grid, channel: Channel, beam: Beam = 1) -> Int 
     passage.is_open(depths, channel, draft, beam) == (draft <= result)
   }
 
+  proof passage.eases(depths, channel)
   passage.controlling_depth(depths, channel, beam)
 }
 
@@ -212,5 +237,6 @@ pub fn controlling_width(depths: Grid, channel: Channel, draft: Draft) -> Int {
     passage.is_open(depths, channel, draft, beam) == (beam <= result)
   }
 
+  proof passage.eases(depths, channel)
   passage.controlling_width(depths, channel, draft)
 }

@@ -92,6 +92,12 @@ proof fn flood_grows(before: Flood, after: Flood, run: Run, x: Int, y: Int) {
     == if run.has(x, y) { unknown } else { stored(before.unvisited, x, y) }
 }
 
+proof fn starts_complete(flood: Flood, draft: Int) {
+  require flood.unvisited == flood.source.grid, 0 < draft < flood.waiting.size
+  require flood.is_seeded(flood.source.start.bottom, draft)
+  claim flood.is_complete(draft)
+}
+
 proof fn stays_complete(before: Flood, after: Flood, run: Run, seed: Int) {
   require before.is_sound(run.draft), before.is_complete_but(seed, run.y, run.draft)
   require has_spread(before, after, run),

@@ -129,6 +129,31 @@ spec fn Flood.is_sound(self, draft: Int) -> Bool {
     }
 }
 
+// Only water in the first berth is waiting, and that's all of it in the rows above `bottom`.
+spec fn Flood.is_seeded(self, bottom: Int, draft: Int) -> Bool {
+  start = @source.start
+  (every level in 0..@waiting.size {
+    every spot in @waiting[level] {
+      start.has(spot.x, spot.y) and level == min(stored(@unvisited, spot.x, spot.y), draft)
+    }
+  })
+    and every y in start.top..bottom {
+      covers(@waiting, @unvisited, Run { start: start.left, end: start.right, y, draft })
+    }
+}
+
+proof fn starts_sound(flood: Flood, draft: Int) {
+  require flood.unvisited == flood.source.grid, 0 < draft < flood.waiting.size
+  require flood.is_seeded(flood.source.start.bottom, draft)
+  claim flood.is_sound(draft)
+
+  prove every level in 1..draft + 1 {
+    every spot in flood.waiting[level] { reaches(flood.source, spot.x, spot.y, level) }
+  } by {
+    starts_out(flood.source, spot.x, spot.y, level)
+  }
+}
+
 proof fn stays_sound(before: Flood, after: Flood, run: Run, seed: Int) {
   require before.is_sound(run.draft), has_spread(before, after, run)
   require run.has(seed, run.y), reaches(before.source, seed, run.y, run.draft)

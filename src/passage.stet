@@ -1,6 +1,6 @@
 // Works out which boats can get from one end of a channel to the other.
 
-part flood_proof, flood_limit_proof
+part beam_proof, flood_proof, flood_limit_proof
 
 import ./clearance { Beam, Berth, berth, clearances, floats, is_clearance }
 import ./grid { Cell, Grid, stored, unknown }
@@ -18,7 +18,7 @@ pub spec data Trip { cells: List<Cell> }
 
 // A boat moves one cell at a time, along a row or a column, and has to float at each step.
 pub spec fn Trip.is_possible(self, grid: Grid, draft: Int, beam: Int) -> Bool {
-  (every cell in @cells { floats(grid, cell, draft, beam) }) and @is_unbroken()
+  (every cell in @cells { floats(grid, cell.x, cell.y, draft, beam) }) and @is_unbroken()
 }
 
 pub spec fn Trip.is_unbroken(self) -> Bool {
@@ -51,11 +51,21 @@ pub fn controlling_depth(grid: Grid, channel: Channel, beam: Beam = 1) -> Int {
   claim result == 0 or is_open(grid, channel, result, beam)
   claim not is_open(grid, channel, result + 1, beam)
 
+  proof every_open_fits(grid, channel, beam)
   Channel { from, to } = channel
   deepest = min(grid.at(from.x, from.y) else return 0, grid.at(to.x, to.y) else return 0)
   if deepest <= 0 or beam > min(grid.width, grid.height) { return 0 }
 
-  deepest_between(clearances(grid, beam), berth(grid, from, beam), berth(grid, to, beam), deepest)
+  least = clearances(grid, beam)
+  start = berth(grid, from, beam)
+  finish = berth(grid, to, beam)
+  prove every draft in 1..32_769 {
+    is_open(grid, channel, draft, beam) == arrives(Source { grid: least, start }, finish, draft)
+  } by {
+    is_open_in(least, grid, channel, draft, beam)
+  }
+
+  deepest_between(least, start, finish, deepest)
 }
 
 // Returns the widest beam that can get through at this draft, or 0 if none can. A narrower boat can
@@ -66,12 +76,15 @@ pub fn controlling_width(grid: Grid, channel: Channel, draft: Int) -> Int {
   claim result == 0 or is_open(grid, channel, draft, result)
   claim not is_open(grid, channel, draft, result + 1)
 
+  proof open_fits(grid, channel, draft, min(grid.width, grid.height) + 1)
   var passing = 0, stopped = min(grid.width, grid.height) + 1
   while passing + 1 < stopped {
     invariant passing == 0 or is_open(grid, channel, draft, passing)
     invariant not is_open(grid, channel, draft, stopped)
+    decreases stopped - passing
 
     beam = (passing + stopped) / 2
+    proof eases(grid, channel)
     if controlling_depth(grid, channel, beam) >= draft { passing = beam } else { stopped = beam }
   }
 
@@ -96,7 +109,15 @@ fn deepest_between(take grid: Grid, start: Berth, finish: Berth, deepest: Int) -
     waiting: List.filled(deepest + 1, List<Spot>()),
   }
 
-  for y in start.top..start.bottom { flood.queue(start.left, start.right, y, i16(deepest)) }
+  for y in start.top..start.bottom {
+    invariant flood.source == source and flood.unvisited == source.grid
+    invariant flood.waiting.size == deepest + 1 and flood.is_seeded(y, deepest)
+
+    flood.queue(start.left, start.right, y, i16(deepest))
+  }
+
+  proof starts_sound(flood, deepest)
+  proof starts_complete(flood, deepest)
   for draft in reverse 1..deepest + 1 {
     invariant flood.source == source and flood.waiting.size == deepest + 1
 
