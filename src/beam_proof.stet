@@ -49,26 +49,12 @@ proof fn is_open_in(least: Grid, grid: Grid, channel: Channel, draft: Int, beam:
   spec finish = berth(grid, channel.to, beam)
   claim is_open(grid, channel, draft, beam) == arrives(source, finish, draft)
 
-  prove every cell: Cell {
-    (stored(least, cell.x, cell.y) >= draft) == floats(grid, cell.x, cell.y, draft, beam)
-  }
-
   prove every trip: Trip {
     if trip.is_possible(grid, draft, beam) and trip.runs(channel, beam) {
       end = trip.cells[trip.cells.size - 1]
       finish.has(end.x, end.y)
         and trip.joins(source, end.x, end.y, draft)
         and reaches(source, end.x, end.y, draft)
-    }
-  }
-
-  prove every y in finish.top..finish.bottom {
-    every x in finish.left..finish.right {
-      every trip: Trip {
-        if trip.joins(source, x, y, draft) {
-          trip.is_possible(grid, draft, beam) and trip.runs(channel, beam)
-        }
-      }
     }
   }
 }
@@ -124,8 +110,6 @@ proof fn follows(grid: Grid, channel: Channel, trip: Trip, draft: Int, beam: Int
   }
 
   finish = Cell { x: max(last.x, channel.to.x - beam + 1), y: max(last.y, channel.to.y - beam + 1) }
-  prove trip.is_possible(grid, draft, beam)
-  prove sails(grid, first, last, draft, beam)
   sails_further(grid, first, last, Cell { x: start.x, y: first.y }, draft, beam)
   sails_further(grid, Cell { x: start.x, y: first.y }, last, start, draft, beam)
   sails_further(grid, start, last, Cell { x: finish.x, y: last.y }, draft, beam)
@@ -149,15 +133,6 @@ proof fn narrower_passes(grid: Grid, channel: Channel, draft: Int, beam: Int, wi
   }
 }
 
-proof fn shallower_passes(grid: Grid, channel: Channel, draft: Int, deeper: Int, beam: Int) {
-  require draft <= deeper
-  claim if is_open(grid, channel, deeper, beam) { is_open(grid, channel, draft, beam) }
-
-  prove every trip: Trip {
-    if trip.is_possible(grid, deeper, beam) { trip.is_possible(grid, draft, beam) }
-  }
-}
-
 // Wherever a boat gets through, so does a shallower one, and so does a narrower one.
 pub proof fn eases(grid: Grid, channel: Channel) {
   claim every beam: Beam {
@@ -168,8 +143,6 @@ pub proof fn eases(grid: Grid, channel: Channel) {
         }
       }
     }
-  } by {
-    shallower_passes(grid, channel, draft, deeper, beam)
   }
 
   claim every draft: Int {

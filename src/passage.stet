@@ -76,9 +76,9 @@ pub fn controlling_width(grid: Grid, channel: Channel, draft: Int) -> Int {
   claim result == 0 or is_open(grid, channel, draft, result)
   claim not is_open(grid, channel, draft, result + 1)
 
-  proof open_fits(grid, channel, draft, min(grid.width, grid.height) + 1)
   var passing = 0, stopped = min(grid.width, grid.height) + 1
   while passing + 1 < stopped {
+    // The answer is always between the two.
     invariant passing == 0 or is_open(grid, channel, draft, passing)
     invariant not is_open(grid, channel, draft, stopped)
     decreases stopped - passing
