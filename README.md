@@ -10,40 +10,59 @@ fn main() {
   // A trench 3 m deep, in centimeters. The first two rows weren't surveyed.
   survey = Grid.filled_by(200, 40, (_, y) => if y < 2 { none } else { Depth.of(300 - 12 * (y - 21).abs()) })
   channel = Channel { from: Cell { x: 0, y: 21 }, to: Cell { x: 199, y: 21 } }
-  boats = [Boat { name: "Wren", draft: 120 }, Boat { name: "Ox", draft: 295 }]
+  boats = [Boat { name: "Wren", draft: 120 }, Boat { name: "Ox", draft: 250, beam: 7 }]
 
   encoded = soundings.encode(survey, channel, boats, budget: 40)
   for boat in encoded.lost { Console.print("The file is too small to show {boat.name}'s way through") }
+  for boat in encoded.too_deep + encoded.too_wide { Console.print("The river itself stops {boat.name}") }
 
   // On the barge:
   chart = soundings.decode(encoded.file)
   Console.print("The chart passes drafts up to {soundings.controlling_depth(chart, channel)} cm")
+  Console.print("At 120 cm, it passes beams up to {soundings.controlling_width(chart, channel, 120)} cells")
 }
 ```
 
-With 40 bytes, Ox is lost and the chart passes 120 cm. With 400, nobody is lost. For a fuller picture, `stet run demo/main.stet` draws a winding river at four budgets.
+Ox is 7 cells wide, and Wren, which gives no beam, is 1. With 40 bytes, Ox is lost and the chart passes 120 cm. With 400, nobody is lost. For a fuller picture, `stet run demo/main.stet` draws a winding river at four budgets.
 
 | Call | What it does |
 |-|-|
 | `Grid.filled_by(width, height, depth_at)` | Makes a survey. So do `Grid.new(width, height)` and `set(x, y, depth)`. |
 | `grid.at(x, y)` | Returns a depth, or none if it's unknown. |
-| `encode(survey, channel, boats, budget)` | Returns the `file`, the boats that are `lost` to compression, and those that are `too_deep` for the survey itself. It fails if an end of the channel is off the grid, or the budget is below a blank chart's 8 to 17 bytes. |
+| `encode(survey, channel, boats, budget)` | Returns the `file`, and three lists of boats. The survey stops the `too_deep` even at a beam of 1, and the `too_wide` only at their own beam. The `lost` get through the survey and not the chart. A boat in no list can get through the chart. It fails if an end of the channel is off the grid, or the budget is below a blank chart's 8 to 17 bytes. |
 | `decode(file, max_cells)` | Returns the chart. It fails on a damaged file, or one of more than `max_cells`, which is 2^28 by default. |
-| `controlling_depth(grid, channel)` | Returns the deepest draft that can get through a survey or a chart, or 0. |
+| `controlling_depth(grid, channel, beam)` | Returns the deepest draft that can get through a survey or a chart at that beam, or 0. The beam is 1 by default. |
+| `controlling_width(grid, channel, draft)` | Returns the widest beam that can get through at that draft, or 0. |
 
-Depths are whole numbers from -32,767 to 32,767, in the same unit as the drafts. Round soundings down and drafts up. `Depth.of` gives none outside that range, which marks the cell as unsurveyed, so choose a unit that your deepest water fits. A side can have up to 2^24 cells. A boat is one cell wide, moves between cells that share a side, and needs a depth of at least its draft. NOTES.md has the other choices that the spec left open.
+Depths are whole numbers from -32,767 to 32,767, in the same unit as the drafts. Round soundings down and drafts up. `Depth.of` gives none outside that range, which marks the cell as unsurveyed, so choose a unit that your deepest water fits. A side can have up to 2^24 cells.
+
+A boat covers a square whose side is its beam, in cells. It moves along rows and columns, from any position that covers one end to any that covers the other, and needs a depth of at least its draft under every cell. NOTES.md has the other rules.
+
+If no boat has a beam above 1, the file is the same as before there were beams. Otherwise it may hold several fairways, which an older decoder refuses as damaged.
 
 ## How the budget is spent
-1. A route is found for the deepest boat that the survey lets through. Each patch that hides part of it gets a plane or is split into quarters, until the route is open.
+**When the budget can't keep every boat, the narrowest come first, and among boats of one beam, the shallowest.** A boat further down that order may still get through on the water that's shown for the others.
+
+1. A track is found for each boat that the survey lets through, unless another is at least as wide and as deep. Each patch that hides part of the strip of water along a track gets a plane or is split into quarters, until every track is open.
 2. What's left goes to the patches that hide the most water for each bit, with extra weight on water that a boat could use. Dry land waits until no water is hidden. With enough budget, the chart is exact.
-3. If the first step doesn't fit, the encoder starts again with a *fairway*: a chain of flat patches at a boat's draft, which takes far fewer bits. It tries the deepest boat, and then bisects the others, so it can pass over a boat whose fairway would just fit.
+3. If the first step doesn't fit, the encoder starts again with *fairways*: chains of flat patches at a boat's draft, which take far fewer bits.
+   - If every beam is 1, one fairway serves. It tries the deepest boat, and then bisects the others, so it can pass over a boat whose fairway would just fit.
+   - Otherwise each track gets a fairway. If those don't all fit, the boats get them in the order above, and the first that doesn't fit takes what's left. A fairway serves the shallower boats of its beam too, so only a beam's 1st, 2nd, 4th, 8th (and so on) and last drafts get their own.
+
+These are the smallest budgets that keep one boat on the demo's river, in bytes. A beam of 3 can cost less than a beam of 1, because a wide boat's track is found by a slower search that counts bits more closely.
+
+| The river's size | Draft | Beam of 1 | Beam of 3 | Beam of 9 |
+|-|-:|-:|-:|-:|
+| 288 by 96, as the demo draws it | 120 | 26 | 26 | 30 |
+| 1024 by 256 | 120 | 30 | 28 | 28 |
+| 1024 by 256 | 280 | 64 | 62 | 145 |
 
 A cell shows the deepest of the planes over it, so added detail never takes water away. The format is described from src/file.stet on.
 
 ## What's proved and what's tested
 **Proved**
-- `controlling_depth` is right for every grid and channel: a boat has a way from end to end exactly when its draft is within it. It never panics or runs forever.
-- Whenever `encode` returns, `lost` has exactly the boats that have a way through the survey and none through the decoded file, and `too_deep` has exactly those with none through the survey.
+- `controlling_depth` and `controlling_width` are right for every grid and channel: a boat has a way from end to end exactly when its draft is within the depth for its beam, and exactly when its beam is within the width for its draft. Neither panics or runs forever.
+- Whenever `encode` returns, `lost`, `too_deep` and `too_wide` each have exactly the boats that the table above says, in the order given. No boat is in two of them, and one that's in none has a way through the decoded file at its full beam and draft.
 - `encode` fails only for the two reasons above, and always for those. Which error it gives, and that the smallest budget is just a blank chart's size, are only tested.
 - No file can make `decode` panic or run forever, or return more than `max_cells`. It refuses any whose checksum doesn't match. This assumes that the chart fits in memory: a file of 14 bytes can take 600 MB at the default `max_cells`, so lower that on a small machine.
 - A new grid is all unknown, and `set` changes just its cell. That `filled_by` puts each depth in its cell is only tested.
@@ -53,22 +72,25 @@ A cell shows the deepest of the planes over it, so added detail never takes wate
 - No unsurveyed cell has a depth.
 - The file is within its budget.
 
-It's proved that no file gets past those checks. It isn't proved that the encoder always makes a file that passes them, or that `encode` always returns. That's tested on hundreds of generated surveys with sides of up to 100, on others with sides of up to 8,191, and on four of 16 million cells.
+It's proved that no file gets past those checks. It isn't proved that the encoder always makes a file that passes them, or that `encode` always returns. That's tested on hundreds of generated surveys with sides of up to 100, on others with sides of up to 8,191, and on six of 16 million cells.
 
 **Proved of parts of the encoder**
 - A plane that's fitted to a patch is nowhere deeper than the patch's soundings.
 - Painting a plane takes no water away, adds none beyond the plane, and changes nothing outside its patch.
 - A fairway only covers surveyed cells that are at least as deep as it is.
-- The search is given each draft that can get through, once, in rising order, however the boats were listed.
+- The search is given each beam and draft that can get through, once, in rising order, however the boats were listed.
+- Each of those is no wider and no deeper than one that's picked for a track. Finding the track is only tested.
 
 These proofs stop before the file. Choosing a flat patch's level, marking the patches that have gaps, counting bits, and writing patches so that they read back are only tested.
 
 **Only tested.** A blank chart that names every passable boat as lost would meet all of the proofs, so how well the budget is spent rests on these.
-- While a passage is lost, each plane and split in the file is in a patch that hides part of the deepest boat's route.
-- A fairway is only used to let through a boat that the slopes lose. If it serves every boat, what's left goes to the rest of the chart.
+- While a passage is lost and every beam is 1, each plane and split in the file is in a patch that hides part of the deepest boat's track, and a fairway is only used to let through a boat that the slopes lose.
+- While a passage is lost and there are wider boats, the file has only fairways, and each of their patches is on a boat's strip.
+- If fairways serve every boat, what's left goes to the rest of the chart.
+- Boats are served in the order above, and a wide one costs about what its strip does.
 - Nothing is spent on a patch of dry land while any water is hidden.
 - More detail never closes a passage, and a larger budget never loses a boat.
-- The order of the boats, repeats and boats that are too deep make no difference to the file.
+- The order of the boats, repeats and boats that are too deep or too wide make no difference to the file.
 - A large enough budget gives back the survey exactly.
 - A file that's cut short, or damaged within any four bytes in a row, is refused. The checksum is a CRC-32, which doesn't stop a forger.
 - The decoder agrees with a plain one that shares none of its code.
@@ -86,3 +108,5 @@ test/large.stet prints these, for 16 million cells (32 MB) on one core of a Xeon
 | Pure noise | 100 KB | 300 cm | 2.5 s | 23 ms |
 
 An exact file takes longest: 6.6 MB and 6 s for that river, and 41 MB, 22 s and under 1 GB of memory for the noise.
+
+test/large_beams.stet does the same for beams of 50. With 1 KB, the river takes 0.4 s to encode, and an open lake with gaps 0.6 s. A maze that fills the grid takes under 3 s and 1 GB. `controlling_width` takes about 0.4 s. Boats of one beam share most of the work, but each further beam adds about 0.2 s on that river.
