@@ -109,4 +109,4 @@ test/large.stet prints these, for 16 million cells (32 MB) on one core of a Xeon
 
 An exact file takes longest: 6.6 MB and 6 s for that river, and 41 MB, 22 s and under 1 GB of memory for the noise.
 
-test/large_beams.stet does the same for beams of 50. With 1 KB, the river takes 0.4 s to encode, and an open lake with gaps 0.6 s. A maze that fills the grid takes under 3 s and 1 GB. `controlling_width` takes about 0.4 s. Boats of one beam share most of the work, but each further beam adds about 0.2 s on that river.
+test/large_beams.stet does the same for beams of 50. With 1 KB, the river takes 0.4 s to encode, and an open lake with gaps 0.6 s. The maze in slow/maze.stet, whose one way fills the grid, takes under 3 s and 1 GB. `controlling_width` takes about 0.4 s. Boats of one beam share most of the work, but each further beam adds about 0.2 s on that river.
