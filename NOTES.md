@@ -1,7 +1,7 @@
 # Notes
 
 ## Open questions about the spec
-- **Does an old decoder have to read new files?** The ticket only asks that old files still decode. Boats of several beams may each need a fairway, and the format had room for one. A decoder from before beams refuses a file with more as damaged, and never misreads it. So update the barges before you list a beam above 1.
+- **What does a partly surveyed square become in a coarser grid?** The ticket gives each square its shallowest depth, and only calls it unknown if it has no depths. That would give a depth to ground that nobody surveyed, against rule 2. On a chart it could break rule 1 too, since a sounded shoal may decode as unknown. So a square with any unknown cell is unknown. The price is that gaps grow: one missed sounding blanks its square, and may close a passage on the coarser grid. Is that what you want, or should rule 2 have an exception?
 
 ## Rules that must always hold
 1. The chart never shows more water than was sounded.
@@ -10,6 +10,9 @@
 4. A boat that's named in no list can get through the chart at its full beam and draft. A boat that's named is in just one list, and it's the right one: too deep if the survey stops its draft at a beam of 1, too wide if the survey only stops it at its own beam, and lost if only the chart stops it.
 5. Nothing is spent on cosmetic detail while any boat is lost, and later detail never closes a boat's passage.
 6. A file that was damaged on the way is refused, and no file can crash the program that reads it.
+7. An older decoder never misreads a file that was made for wide boats. It needn't read the file, so long as it refuses it.
+8. No shoal is skipped: a cell of a coarser grid is never deeper than any depth in its square.
+9. Making a coarser grid leaves the given one as it was.
 
 ## Other rules
 - A boat covers a square whose side is its beam. It floats where every cell under it is on the grid, known and deep enough, and moves one cell at a time along a row or a column. It may start in any position that covers one end, and finish in any that covers the other.
