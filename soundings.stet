@@ -3,6 +3,7 @@
 pub module
 
 import ./src/clearance
+import ./src/coarse
 import ./src/compress { compress, read_back, smallest_size }
 import ./src/file
 import ./src/grid
@@ -13,6 +14,7 @@ pub type Cell = grid.Cell
 pub type Channel = passage.Channel
 pub type DecodeError = file.DecodeError
 pub type Depth = grid.Depth
+pub type Factor = coarse.Factor
 pub type Grid = grid.Grid
 pub type Side = grid.Side
 
@@ -240,3 +242,8 @@ pub fn controlling_width(depths: Grid, channel: Channel, draft: Draft) -> Int {
   proof passage.eases(depths, channel)
   passage.controlling_width(depths, channel, draft)
 }
+
+// Returns a grid with one cell for each square of `factor` cells on a side, starting at (0, 0). The
+// cell has the square's shallowest depth, or is unknown if any of the square is. The squares of the
+// last row and column may be cut short.
+pub fn coarsen(depths: Grid, factor: Factor) -> Grid { coarse.coarsen(depths, factor) }

@@ -6,17 +6,17 @@ import soundings {
 }
 import /src/samples { can_pass }
 
-fn between(from_x: Int, from_y: Int, to_x: Int, to_y: Int) -> Channel {
+pub fn between(from_x: Int, from_y: Int, to_x: Int, to_y: Int) -> Channel {
   Channel { from: Cell { x: from_x, y: from_y }, to: Cell { x: to_x, y: to_y } }
 }
 
 // Each size is a draft and a beam.
-fn fleet(sizes: [(Int, Int)]) -> List<Boat> {
+pub fn fleet(sizes: [(Int, Int)]) -> List<Boat> {
   sizes.map(((draft, beam)) => Boat { name: "{draft} by {beam}", draft, beam })
 }
 
 // This is README.md's.
-fn trench() -> Grid {
+pub fn trench() -> Grid {
   Grid.filled_by(200, 40, (_, y) => if y < 2 { none } else { Depth.of(300 - 12 * (y - 21).abs()) })
 }
 
