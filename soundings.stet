@@ -246,4 +246,27 @@ pub fn controlling_width(depths: Grid, channel: Channel, draft: Draft) -> Int {
 // Returns a grid with one cell for each square of `factor` cells on a side, starting at (0, 0). The
 // cell has the square's shallowest depth, or is unknown if any of the square is. The squares of the
 // last row and column may be cut short.
-pub fn coarsen(depths: Grid, factor: Factor) -> Grid { coarse.coarsen(depths, factor) }
+pub fn coarsen(depths: Grid, factor: Factor) -> Grid {
+  claim never panics
+  claim terminates
+  claim result.width == depths.width.ceil_div(factor)
+  claim result.height == depths.height.ceil_div(factor)
+
+  // No shoal is skipped, and no place that nobody surveyed is given a depth.
+  claim every y in 0..depths.height {
+    every x in 0..depths.width {
+      if result.at(x / factor, y / factor) is some(shown) {
+        depths.at(x, y) is some(depth) and shown <= depth
+      }
+    }
+  }
+
+  // No more water is hidden than that takes, since each cell is a copy of one in its square.
+  claim every row in 0..result.height {
+    every column in 0..result.width {
+      coarse.square_has(depths, column, row, factor, result.at(column, row))
+    }
+  }
+
+  coarse.coarsen(depths, factor)
+}
