@@ -8,7 +8,7 @@ import /src/passage { Hull }
 import /src/pyramid { Pyramid }
 import /src/samples { River, Sample, can_pass, is_within }
 import /src/track { find_track }
-import ./plain_decoder { plain_decode }
+import ./plain_decoder { decode_before_beams, plain_decode }
 
 fn sized(draft: Int, beam: Int) -> Boat { Boat { name: "{draft} by {beam}", draft, beam } }
 
@@ -111,6 +111,22 @@ test "while a boat is lost, the file has only fairways, and each square is on a 
   }
 }
 
+test "a decoder from before beams reads a fleet's file rightly, or refuses it" (
+  river: River,
+  spare: u8,
+) {
+  survey = river.survey()
+  boats = passing_fleet(survey, river.channel(), river.seed)
+  for budget in 8 + spare % 16..200 by 16 {
+    bytes = encode(survey, river.channel(), boats, budget).file
+    if decode_before_beams(bytes) is some(chart) {
+      expect chart == decode(bytes)
+    } else {
+      expect boats.any(boat => boat.beam > 1)
+    }
+  }
+}
+
 // Three canals join two basins, and each is the only way for one boat. The narrower, the deeper.
 // Below them is a lumpy lake that leads nowhere.
 fn canals() -> Grid {
@@ -144,6 +160,14 @@ test "the narrowest boat is served first, then the shallowest of a beam, and the
   }
 
   expect reports == [copy boats[..], copy boats[1..], copy boats[2..], []]
+}
+
+test "a decoder from before beams refuses a file with a fairway for each canal" {
+  boats = [sized(400, 1), sized(300, 3), sized(200, 5)]
+  bytes =
+    encode(canals(), along_the_canals, boats, budget_for(canals(), along_the_canals, boats)).file
+  expect plain_decode(bytes).fairway_depths.size == 3
+  expect decode_before_beams(bytes) is none
 }
 
 // Returns the smallest budget that loses nobody.

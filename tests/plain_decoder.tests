@@ -45,10 +45,7 @@ type Decoder {
 // It trusts its input. Taking a List keeps `stet test` from giving it damaged files.
 pub fn plain_decode(bytes: List<u8>) -> Contents {
   var decoder = Decoder { bytes }
-  width = decoder.unsigned(6) + 1
-  height = decoder.unsigned(6) + 1
-  whole = Area { x: 0, y: 0, width, height }
-  decoder.sloping(whole, Surface {}, false)
+  whole = decoder.slopes()
   var fairway_depths = List<Int>()
   while decoder.position < 8 * (bytes.size - 4) and decoder.flag() {
     depth = decoder.unsigned(8)
@@ -56,12 +53,45 @@ pub fn plain_decode(bytes: List<u8>) -> Contents {
     decoder.flat(whole, depth)
   }
 
-  chart = Grid.filled_by(width, height, (x, y) => {
-    depth = try decoder.depths.get((x, y))
+  Contents {
+    chart: decoder.chart(whole),
+    steps: decoder.steps,
+    fairway_depths,
+    squares: decoder.squares,
+  }
+}
+
+// The decoder from before beams read one fairway at most, and refused anything but padding after
+// it.
+pub fn decode_before_beams(bytes: List<u8>) -> Grid? {
+  var decoder = Decoder { bytes }
+  whole = decoder.slopes()
+  if decoder.flag() {
+    depth = decoder.unsigned(8)
+    decoder.flat(whole, depth)
+  }
+
+  while decoder.position % 8 != 0 {
+    if decoder.flag() { return none }
+  }
+
+  if decoder.position == 8 * (bytes.size - 4) { decoder.chart(whole) } else { none }
+}
+
+// Reads all that comes before the fairways, and returns the chart's area.
+fn Decoder.slopes(edit self) -> Area {
+  width = @unsigned(6) + 1
+  height = @unsigned(6) + 1
+  whole = Area { x: 0, y: 0, width, height }
+  @sloping(whole, Surface {}, false)
+  whole
+}
+
+fn Decoder.chart(self, whole: Area) -> Grid {
+  Grid.filled_by(whole.width, whole.height, (x, y) => {
+    depth = try @depths.get((x, y))
     if depth < -32_767 { none } else { min(depth, 32_767) }
   })
-
-  Contents { chart, steps: decoder.steps, fairway_depths, squares: decoder.squares }
 }
 
 fn Decoder.note_step(edit self, area: Area, is_surveyed: Bool) {
