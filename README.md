@@ -33,12 +33,29 @@ Ox is 7 cells wide, and Wren, which gives no beam, is 1. With 40 bytes, Ox is lo
 | `decode(file, max_cells)` | Returns the chart. It fails on a damaged file, or one of more than `max_cells`, which is 2^28 by default. |
 | `controlling_depth(grid, channel, beam)` | Returns the deepest draft that can get through a survey or a chart at that beam, or 0. The beam is 1 by default. |
 | `controlling_width(grid, channel, draft)` | Returns the widest beam that can get through at that draft, or 0. |
+| `coarsen(grid, factor)` | Returns a smaller survey or chart that keeps every shoal. See below. |
 
 Depths are whole numbers from -32,767 to 32,767, in the same unit as the drafts. Round soundings down and drafts up. `Depth.of` gives none outside that range, which marks the cell as unsurveyed, so choose a unit that your deepest water fits. A side can have up to 2^24 cells.
 
 A boat covers a square whose side is its beam, in cells. It moves along rows and columns, from any position that covers one end to any that covers the other, and needs a depth of at least its draft under every cell. NOTES.md has the other rules.
 
 If no boat has a beam above 1, the file is the same as before there were beams. Otherwise it may hold several fairways, which an older decoder refuses as damaged.
+
+## A coarser grid
+To fit a survey or a chart on a screen, `coarsen` cuts it into squares whose side is the factor, starting at (0, 0), and keeps the shallowest depth in each. Dry land counts. With the trench from above:
+
+```stet
+overview = soundings.coarsen(survey, 2)  // 100 by 20
+
+// The old cell (x, y) falls in (x / 2, y / 2). Convert your own ends and beams.
+ends = Channel { from: Cell { x: 0, y: 10 }, to: Cell { x: 99, y: 10 } }
+Console.print("The overview passes drafts up to {soundings.controlling_depth(overview, ends)} cm")  // 288
+```
+
+The factor is any whole number of at least 1, and the new width and height are the old ones divided by it, rounded up. The result is an ordinary grid, which every other call takes.
+
+- **The last row and column may stand for less ground than the others,** since a square at the right or bottom edge is cut short. At a factor of 10, a grid that's 11 cells wide gives 2, and the second stands for a width of just 1. So a beam that fits the coarser grid there may not fit the river.
+- **A square with any unknown cell is unknown,** since the gap may hide a shoal. So gaps grow with the factor, and can close a passage that the finer grid has.
 
 ## How the budget is spent
 **When the budget can't keep every boat, the narrowest come first, and among boats of one beam, the shallowest.** A boat further down that order may still get through on the water that's shown for the others.
@@ -65,6 +82,7 @@ A cell shows the deepest of the planes over it, so added detail never takes wate
 - Whenever `encode` returns, `lost`, `too_deep` and `too_wide` each have exactly the boats that the table above says, in the order given. No boat is in two of them, and one that's in none has a way through the decoded file at its full beam and draft.
 - `encode` fails only for the two reasons above, and always for those. Which error it gives, and that the smallest budget is just a blank chart's size, are only tested.
 - No file can make `decode` panic or run forever, or return more than `max_cells`. It refuses any whose checksum doesn't match. This assumes that the chart fits in memory: a file of 14 bytes can take 600 MB at the default `max_cells`, so lower that on a small machine.
+- `coarsen` gives a grid of the size above. A cell of it is unknown exactly when some cell of its square is, and otherwise has the square's shallowest depth. It never panics or runs forever, so long as the result fits in memory. The compiler doesn't let it change the grid that it's given.
 - A new grid is all unknown, and `set` changes just its cell. That `filled_by` puts each depth in its cell is only tested.
 
 **Checked on every call.** `encode` decodes its own file, and panics rather than return one that breaks these.
@@ -94,6 +112,7 @@ These proofs stop before the file. Choosing a flat patch's level, marking the pa
 - A large enough budget gives back the survey exactly.
 - A file that's cut short, or damaged within any four bytes in a row, is refused. The checksum is a CRC-32, which doesn't stop a forger.
 - The decoder agrees with a plain one that shares none of its code.
+- A plain model of the decoder from before beams either reads a file for wide boats rightly or refuses it.
 
 The search for a small file is a heuristic. A lost passage means that this encoder found no way to keep it, and not that none exists.
 
@@ -110,3 +129,5 @@ test/large.stet prints these, for 16 million cells (32 MB) on one core of a Xeon
 An exact file takes longest: 6.6 MB and 6 s for that river, and 41 MB, 22 s and under 1 GB of memory for the noise.
 
 test/large_beams.stet does the same for beams of 50. With 1 KB, the river takes 0.4 s to encode, and an open lake with gaps 0.6 s. The maze in slow/maze.stet, whose one way fills the grid, takes under 3 s and 1 GB. `controlling_width` takes about 0.4 s. Boats of one beam share most of the work, but each further beam adds about 0.2 s on that river.
+
+test/large_coarser.stet shrinks 16 million cells in four shapes, at factors from 1 to the largest Int. Each takes at most about 0.1 s, and the script fails at 1 s.
