@@ -80,24 +80,26 @@ A cell shows the deepest of the planes over it, so added detail never takes wate
 **Proved**
 - `controlling_depth` and `controlling_width` are right for every grid and channel: a boat has a way from end to end exactly when its draft is within the depth for its beam, and exactly when its beam is within the width for its draft. Neither panics or runs forever.
 - Whenever `encode` returns, `lost`, `too_deep` and `too_wide` each have exactly the boats that the table above says, in the order given. No boat is in two of them, and one that's in none has a way through the decoded file at its full beam and draft.
-- `encode` fails only for the two reasons above, and always for those. Which error it gives, and that the smallest budget is just a blank chart's size, are only tested.
-- No file can make `decode` panic or run forever, or return more than `max_cells`. It refuses any whose checksum doesn't match. This assumes that the chart fits in memory: a file of 14 bytes can take 600 MB at the default `max_cells`, so lower that on a small machine.
-- `coarsen` gives a grid of the size above. A cell of it is unknown exactly when some cell of its square is, and otherwise has the square's shallowest depth. It never panics or runs forever, so long as the result fits in memory. The compiler doesn't let it change the grid that it's given.
+- `encode` gives an error exactly when an end is off the grid or the budget is too small. Which error it gives, and that "too small" means less than a blank chart, are only tested. Whether it can panic is covered below.
+- No file can make `decode` panic or run forever, or return more than `max_cells`. It refuses any file whose checksum doesn't match.
+- `coarsen` gives a grid of the size above. A cell of it is unknown exactly when some cell of its square is, and otherwise has the square's shallowest depth. It never panics or runs forever. The compiler doesn't let it change the grid that it's given.
 - A new grid is all unknown, and `set` changes just its cell. That `filled_by` puts each depth in its cell is only tested.
+
+All of these assume that memory doesn't run out. A file of 14 bytes can take 600 MB to decode at the default `max_cells`, so lower that on a small machine.
 
 **Checked on every call.** `encode` decodes its own file, and panics rather than return one that breaks these.
 - No cell of the chart is deeper than its sounding.
 - No unsurveyed cell has a depth.
 - The file is within its budget.
 
-It's proved that no file gets past those checks. It isn't proved that the encoder always makes a file that passes them, or that `encode` always returns. That's tested on hundreds of generated surveys with sides of up to 100, on others with sides of up to 8,191, and on six of 16 million cells.
+It's proved that those checks never let a bad file out. It isn't proved that `encode` never panics or runs forever. That's tested on hundreds of generated surveys with sides of up to 100, on others with sides of up to 8,191, and on six of 16 million cells.
 
 **Proved of parts of the encoder**
 - A plane that's fitted to a patch is nowhere deeper than the patch's soundings.
 - Painting a plane takes no water away, adds none beyond the plane, and changes nothing outside its patch.
 - A fairway only covers surveyed cells that are at least as deep as it is.
-- The search is given each beam and draft that can get through, once, in rising order, however the boats were listed.
-- Each of those is no wider and no deeper than one that's picked for a track. Finding the track is only tested.
+- The encoder works from just the boats that the survey lets through, and from the same list whatever their order or repeats.
+- For each of those boats, it looks for a track that fits a boat at least as wide and as deep. Finding the track is only tested.
 
 These proofs stop before the file. Choosing a flat patch's level, marking the patches that have gaps, counting bits, and writing patches so that they read back are only tested.
 
@@ -114,7 +116,7 @@ These proofs stop before the file. Choosing a flat patch's level, marking the pa
 - The decoder agrees with a plain one that shares none of its code.
 - A plain model of the decoder from before beams either reads a file for wide boats rightly or refuses it.
 
-The search for a small file is a heuristic. A lost passage means that this encoder found no way to keep it, and not that none exists.
+The search for a small file is a heuristic. A lost passage means that this encoder found no way to keep it, and not that none exists. Coming first in the order doesn't make a boat as cheap as it is alone: listing a wide boat can raise the budget that a narrow one needs tenfold. So if a boat that matters is lost, try again with fewer boats.
 
 ## Speed
 test/large.stet prints these, for 16 million cells (32 MB) on one core of a Xeon server. It fails if a chart hides much more depth than this.
