@@ -1,7 +1,7 @@
 # Notes
 
 ## Open questions about the spec
-- **What does a partly surveyed square become in a coarser grid?** The ticket gives each square its shallowest depth, and only calls it unknown if it has no depths. That would give a depth to ground that nobody surveyed, against rule 2. On a chart it could break rule 1 too, since a sounded shoal may decode as unknown. So a square with any unknown cell is unknown. The price is that gaps grow: one missed sounding blanks its square, and may close a passage on the coarser grid. Is that what you want, or should rule 2 have an exception?
+None.
 
 ## Rules that must always hold
 1. The chart never shows more water than was sounded.
@@ -13,6 +13,7 @@
 7. An older decoder never misreads a file that was made for wide boats. It needn't read the file, so long as it refuses it.
 8. No shoal is skipped: a cell of a coarser grid is never deeper than any depth in its square.
 9. Making a coarser grid leaves the given one as it was.
+10. A partly surveyed square of a coarser grid is unknown, with no exception.
 
 ## Other rules
 - A boat covers a square whose side is its beam. It floats where every cell under it is on the grid, known and deep enough, and moves one cell at a time along a row or a column. It may start in any position that covers one end, and finish in any that covers the other.
