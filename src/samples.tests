@@ -137,3 +137,29 @@ pub fn River.drafts(self) -> List<Int> {
   count = rng.between(2, 5)
   List.filled_by(count, i => deepest * (i + 1) / count - rng.below(deepest / count))
 }
+
+pub type ShelfLength = Int where 32 <= it <= 128
+
+// A reach that deepens toward its last row, often in two slopes with a step between them. A plane
+// or two can show water here that takes a long fairway, which on a River is rare.
+pub data Shelf { length: ShelfLength, breadth: RiverBreadth, seed: u32 }
+
+pub fn Shelf.survey(self) -> Grid {
+  var rng = random.new(@seed)
+  knee = rng.below(@breadth)
+  gentle = rng.between(1, 9)
+  steep = rng.between(0, 60) * rng.below(2)
+  step = rng.below(500) * rng.below(2)
+  noise = [1, 1, 20][rng.below(3)]
+  gapped_row = rng.below(2 * @breadth)
+  spacing = rng.between(5, 40)
+  Grid.filled_by(@length, @breadth, (x, y) => {
+    if y == gapped_row and x % spacing == 2 and x + 1 < @length { return none }
+    past_knee = if y >= knee { step + steep * (y - knee) } else { 0 }
+    Depth.of(100 + gentle * y + past_knee + rng.below(noise))
+  })
+}
+
+pub fn Shelf.channel(self) -> Channel {
+  Channel { from: Cell { x: 0, y: @breadth - 1 }, to: Cell { x: @length - 1, y: @breadth - 1 } }
+}

@@ -26,7 +26,7 @@ fn passing_fleet(survey: Grid, channel: Channel, seed: u32) -> List<Boat> {
 }
 
 // Tries each budget until a little after every boat is kept.
-fn expect_no_boat_lost_again(survey: Grid, channel: Channel, boats: [Boat]) {
+pub fn expect_no_boat_lost_again(survey: Grid, channel: Channel, boats: [Boat]) {
   var lost = copy boats, spare = 0, budget = 8
   while spare < 10 {
     encoded = encode(survey, channel, boats, budget)

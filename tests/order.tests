@@ -1,7 +1,10 @@
 // Who is kept when the budget can't keep every boat.
 
+import random
 import soundings { Boat, Channel, Depth, Grid, controlling_depth, decode, encode }
+import /src/samples { River, Sample, Shelf }
 import ./beams { between, fleet }
+import ./fleets { expect_no_boat_lost_again }
 import ./plain_decoder { decode_before_beams }
 
 // An even slope, with a deep gully from `first_deep_row` on.
@@ -27,4 +30,67 @@ test "a deep boat doesn't shut a shallow one out of the shelf" {
     expect controlling_depth(chart, channel) >= boats[kept - 1].draft
     expect decode_before_beams(encoded.file) == chart
   }
+}
+
+type Reach = shelf(Shelf) | river(River) | any_bed(Sample)
+
+// A survey, and some boats that it lets through, in the order that they're served.
+data Traffic { survey: Grid, channel: Channel, boats: List<Boat> }
+
+// Draws up to a dozen boats, whose beams are among those given.
+fn Reach.traffic(self, beams: [Int]) -> Traffic {
+  (survey, channel, seed) = match self {
+    :shelf(bed) => (bed.survey(), bed.channel(), bed.seed)
+    :river(bed) => (bed.survey(), bed.channel(), bed.seed)
+    :any_bed(bed) => (bed.survey(), bed.channel(), bed.seed)
+  }
+
+  var rng = random.stream(seed, 3), sizes = List<(Int, Int)>()
+  for _ in 0..[2, 3, 5, 12][rng.below(4)] {
+    beam = beams[rng.below(beams.size)]
+    deepest = controlling_depth(survey, channel, beam)
+    if deepest == 0 { continue }
+    sizes.push_unique((if rng.chance(0.3) { deepest } else { rng.between(1, deepest) }, beam))
+  }
+
+  Traffic { survey, channel, boats: fleet(sizes.sorted_by(((draft, beam)) => (beam, draft))) }
+}
+
+// Returns the smallest budget that keeps a boat when it's listed alone.
+fn own_need(survey: Grid, channel: Channel, boat: Boat) -> Int {
+  var too_small = 7, enough = 16
+  while encode(survey, channel, [boat], enough).lost != [] {
+    (too_small, enough) = (enough, 2 * enough)
+  }
+
+  while too_small + 1 < enough {
+    budget = (too_small + enough) / 2
+    if encode(survey, channel, [boat], budget).lost == [] {
+      enough = budget
+    } else {
+      too_small = budget
+    }
+  }
+
+  enough
+}
+
+// A boat is kept if the budget covers its own need and those of all the boats ahead of it.
+fn Traffic.expect_needs_met(self) {
+  var budget = 0
+  for boat in @boats {
+    budget += own_need(@survey, @channel, boat)
+    expect not encode(@survey, @channel, @boats, budget).lost.has(boat)
+  }
+}
+
+test "no boat of one cell waits for those behind it" (reach: Reach) {
+  set_time_limit(120s)
+  reach.traffic([1]).expect_needs_met()
+}
+
+test "no boat of one cell is lost again as the budget grows" (reach: Reach) {
+  set_time_limit(120s)
+  Traffic { survey, channel, boats } = reach.traffic([1])
+  expect_no_boat_lost_again(survey, channel, boats)
 }
