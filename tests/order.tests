@@ -1,5 +1,6 @@
 // Who is kept when the budget can't keep every boat.
 
+import crc
 import random
 import soundings { Boat, Channel, Depth, Grid, controlling_depth, decode, encode }
 import /src/samples { River, Sample, Shelf }
@@ -93,4 +94,30 @@ test "no boat of one cell is lost again as the budget grows" (reach: Reach) {
   set_time_limit(120s)
   Traffic { survey, channel, boats } = reach.traffic([1])
   expect_no_boat_lost_again(survey, channel, boats)
+}
+
+test "a file for one boat, for none, or that keeps a whole fleet of one cell, never changes" {
+  set_time_limit(120s)
+  var checksum: u32 = 0
+  for seed in 0..16 {
+    reach: Reach = if seed % 2 == 0 {
+      :shelf(Shelf { length: 100, breadth: 30, seed: u32(seed) })
+    } else {
+      :river(River { length: 50, breadth: 20, seed: u32(seed) })
+    }
+
+    Traffic { survey, channel, boats } = reach.traffic([1])
+    wide = reach.traffic([2, 5]).boats.last_items(1)
+    for budget in 8..120 by 3 {
+      var lists: List<List<Boat>> = [[], boats.last_items(1), wide]
+      if encode(survey, channel, boats.last_items(1), budget).lost == [] { lists.push(boats) }
+      for listed in lists {
+        // A file that ends in its own CRC would add nothing but its length to this one.
+        bytes = encode(survey, channel, listed, budget).file
+        checksum = crc.crc32(checksum, bytes[..bytes.size - 4])
+      }
+    }
+  }
+
+  expect checksum == 3214081541
 }
