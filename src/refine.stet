@@ -26,11 +26,23 @@ data Job { leaf: Leaf, step: Step }
 // The steps that are waiting, and the leaves that have no more water to show but do have dry land.
 type Work { agenda: Agenda<Job>, dry: List<Leaf> = [] }
 
-type Tree {
-  nodes: List<Node>,
+pub type Tree {
+  pub readonly nodes: List<Node>,
   // The deepest plane over each cell, even where a gap in the patch will keep it from being shown.
   chart: Grid,
-  bits_left: Int,
+  pub readonly bit_count: Int,
+  // No step may take `bit_count` past this.
+  bit_limit: Int = 0,
+}
+
+// Returns a tree that shows nothing.
+pub fn Tree.new(pyramid: Pyramid) -> Tree {
+  whole = Patch.whole(pyramid.survey)
+  Tree {
+    nodes: [Node { is_surveyed: pyramid.floor_of(whole) != unknown }],
+    chart: Grid.new(whole.width, whole.height),
+    bit_count: flags_size(whole, false),
+  }
 }
 
 // `is_blocked` says that the bits ran out before all of the tracks were shown.
@@ -41,30 +53,40 @@ pub data Refined { nodes: List<Node>, is_blocked: Bool }
 pub fn refine(pyramid: Pyramid, scale: Scale, tracks: [Track], bits: Int) -> Refined {
   require bits >= flags_size(Patch.whole(pyramid.survey), false)
 
-  whole = Patch.whole(pyramid.survey)
-  var tree = Tree {
-    nodes: [Node { is_surveyed: pyramid.floor_of(whole) != unknown }],
-    chart: Grid.new(whole.width, whole.height),
-    bits_left: bits - flags_size(whole, false),
-  }
-
-  root = Leaf { node: 0, patch: whole, guess: Plane {} }
-  var leaves: List<Leaf> = [root]
+  var tree = Tree.new(pyramid)
+  tree.bit_limit = bits
+  var leaves = tree.leaves(pyramid)
   for track in tracks {
-    leaves = tree.unblock(pyramid, track, root)
+    leaves = tree.unblock(pyramid, track.strip(), track.hull.draft)
       else return Refined { nodes: take tree.nodes, is_blocked: true }
   }
 
-  if tree.polish(pyramid, scale, leaves) is some(dry) { _ = tree.polish(pyramid, flooded, dry) }
+  tree.polish_all(pyramid, scale, leaves)
   Refined { nodes: take tree.nodes, is_blocked: false }
 }
 
-// Refines each patch that hides part of a track's strip, largest first. Returns all the leaves once
-// the track is open, or none if the bits ran out before that.
-fn Tree.unblock(edit self, pyramid: Pyramid, track: Track, root: Leaf) -> List<Leaf>? {
-  draft = track.hull.draft
+// Grows the tree along a track, to no more than `bits` in all. Returns whether the track is open.
+pub fn Tree.show_track(edit self, pyramid: Pyramid, track: Track, bits: Int) -> Bool {
+  @bit_limit = bits
+  @unblock(pyramid, track.strip(), track.hull.draft) is not none
+}
+
+// Grows the tree by cosmetic detail, to no more than `bits` in all.
+pub fn Tree.show_detail(edit self, pyramid: Pyramid, scale: Scale, bits: Int) {
+  @bit_limit = bits
+  leaves = @leaves(pyramid)
+  @polish_all(pyramid, scale, leaves)
+}
+
+fn Tree.leaves(edit self, pyramid: Pyramid) -> List<Leaf> {
+  @unblock(pyramid, [], 0) else panic("an empty strip takes no bits")
+}
+
+// Refines each patch that hides part of a strip, largest first. Returns all the leaves once the
+// strip is open, or none if the bits ran out before that.
+fn Tree.unblock(edit self, pyramid: Pyramid, take strip: List<Cell>, draft: i16) -> List<Leaf>? {
   var leaves = List<Leaf>(), quarters = List<Leaf>(), to_check = Deque<(Leaf, List<Cell>)>()
-  to_check.push_back((root, track.strip()))
+  to_check.push_back((Leaf { node: 0, patch: Patch.whole(pyramid.survey), guess: Plane {} }, strip))
   while to_check.pop_front() is some((reached, cells)) {
     // An earlier track may have given the patch a plane, or split it.
     node = @nodes[reached.node]
@@ -115,6 +137,10 @@ fn Tree.plane_to_unblock(
   floor = pyramid.floor_of(patch)
   if lack_with_plane > 0 and floor >= draft { return Plane { level: floor } }
   if 2 * lack_with_plane <= lack { plane } else { none }
+}
+
+fn Tree.polish_all(edit self, pyramid: Pyramid, scale: Scale, leaves: [Leaf]) {
+  if @polish(pyramid, scale, leaves) is some(dry) { _ = @polish(pyramid, flooded, dry) }
 }
 
 // Takes the steps that uncover the most water for each bit. Returns the leaves with dry land once
@@ -210,7 +236,7 @@ fn Tree.split(edit self, pyramid: Pyramid, leaf: Leaf, edit quarters: List<Leaf>
 }
 
 fn Tree.spend(edit self, bits: Int) -> Bool {
-  if bits > @bits_left { return false }
-  @bits_left -= bits
+  if bits > @bit_limit - @bit_count { return false }
+  @bit_count += bits
   true
 }

@@ -77,3 +77,31 @@ test "a tree that isn't blocked opens every track, and takes no more than its bi
   expect chart.errs_shallow_of(survey)
   expect tree.is_blocked or hulls.all(hull => can_pass(chart, channel, hull.draft, hull.beam))
 }
+
+test "a tree that's grown in stages only gains water, and counts its bits rightly" (
+  sample: Sample,
+  beam: SmallBeam,
+  stages: (Bits, Bits, Bits),
+) {
+  survey = sample.survey()
+  channel = sample.channel()
+  whole = Patch.whole(survey)
+  shoals = Pyramid.new(survey)
+  var tree = Tree.new(shoals), last = Grid.new(survey.width, survey.height)
+  for (more, width) in [(stages.0, 1), (stages.1, beam)] {
+    hull = Hull { beam: width, draft: i16(controlling_depth(survey, channel, width)) }
+    if hull.draft == 0 { continue }
+    limit = tree.bit_count + more / 8
+    is_open = tree.show_track(shoals, find_track(shoals, channel, hull), limit)
+    chart = file.read(file.write(whole, tree.nodes), survey.cells.size)
+    expect tree.bit_count <= limit and last.errs_shallow_of(chart)
+    expect not is_open or can_pass(chart, channel, hull.draft, width)
+    last = chart
+  }
+
+  tree.show_detail(shoals, Scale {}, tree.bit_count + stages.2)
+  bytes = file.write(whole, tree.nodes)
+  chart = file.read(bytes, survey.cells.size)
+  expect bytes.size == (file.frame_size(whole) + tree.bit_count).ceil_div(8)
+  expect last.errs_shallow_of(chart) and chart.errs_shallow_of(survey)
+}
