@@ -8,7 +8,7 @@
 //   the rest  if only part of it is, its quarters
 
 import cursor/low_bits { Reader, Writer }
-import ./codes { BadNumber, put_flag, put_unsigned, read_flag, read_unsigned }
+import ./codes { BadNumber, put_flag, put_unsigned, read_flag, read_unsigned, unsigned_size }
 import ./grid { Grid }
 import ./patch { Patch }
 import ./plane { Plane }
@@ -47,6 +47,27 @@ pub fn Fairway.bit_count(self, whole: Patch) -> Int {
   var out = Writer.new()
   @write(edit out, whole)
   8 * out.out.size + out.pending
+}
+
+// Returns how many of the squares, from the first on, can be written in `bits`.
+pub fn Fairway.fitting_count(self, whole: Patch, bits: Int) -> Int {
+  claim 0 <= result <= @squares.size
+
+  var used = unsigned_size(@depth, depth_order) + 1, split = Set<Patch>()
+  for count, square in @squares {
+    // Each patch above a square is split, which takes a bit of its own and one for each quarter.
+    used += Int(not square.is_one_cell())
+    var patch = square
+    while patch.parent(whole) is some(parent) and not split.has(parent) {
+      split.add(parent)
+      used += 1 + [0, 1, 2, 3].count(number => parent.quarter(number) is not none)
+      patch = parent
+    }
+
+    if used > bits { return count }
+  }
+
+  @squares.size
 }
 
 // Reads a fairway and any that follow it, and deepens the chart to them. The last is followed by

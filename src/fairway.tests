@@ -21,3 +21,16 @@ test "a fairway shows its depth on its squares, and nothing elsewhere" (sample: 
     if way.squares.any(square => square.has(Cell { x, y })) { draft } else { none }
   })
 }
+
+test "the squares that fit are the most that can be written in the bits" (sample: Sample) {
+  survey = sample.survey()
+  whole = Patch.whole(survey)
+  draft = max(controlling_depth(survey, sample.channel()), 1)
+  way = find_route(Pyramid.new(survey), sample.channel(), i16(draft)) else return
+  fairway = Fairway { depth: way.draft, squares: way.squares }
+  for count in 1..=way.squares.size {
+    bits = Fairway { depth: way.draft, squares: way.squares[..count] }.bit_count(whole)
+    expect fairway.fitting_count(whole, bits) >= count
+    expect fairway.fitting_count(whole, bits - 1) < count
+  }
+}

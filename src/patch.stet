@@ -58,6 +58,19 @@ pub fn Patch.quarter(self, number: Int) -> Patch? {
   Patch { x, y, width, height }
 }
 
+// Returns the patch that this one is a quarter of, or none if it's the whole grid.
+pub fn Patch.parent(self, whole: Patch) -> Patch? {
+  for scale in @scale() + 1..=whole.scale() {
+    x = (@x >> scale) << scale
+    y = (@y >> scale) << scale
+    side = i32(1 << scale)
+    larger = Patch { x, y, width: min(side, whole.width - x), height: min(side, whole.height - y) }
+    if larger != self { return larger }
+  }
+
+  none
+}
+
 fn half_of(start: Position, length: Length, half: i32, is_second: Bool) -> (i32, i32)? {
   if not is_second { return (start, min(length, half)) }
   if length > half { (start + half, length - half) } else { none }

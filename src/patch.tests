@@ -22,3 +22,16 @@ test "splitting all the way reaches each cell once" (width: SmallSide, height: S
 
   expect visits.all(count => count == 1)
 }
+
+test "each quarter's parent is the patch that it came from" (width: SmallSide, height: SmallSide) {
+  whole = Patch.whole(Grid.new(width, height))
+  expect whole.parent(whole) is none
+
+  var patches: List<Patch> = [whole]
+  while patches.pop() is some(patch) {
+    if patch.is_one_cell() { continue }
+    quarters = [0, 1, 2, 3].filter_map(number => patch.quarter(number))
+    expect quarters.all(quarter => quarter.parent(whole) == patch)
+    patches.append(quarters)
+  }
+}

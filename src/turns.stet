@@ -69,7 +69,7 @@ fn lay_in_turn(
     squares = squares_over(shoals, shallows, hull.draft)
     flag_size = Int(not fairways.is_empty())
     room = bits - fairways_size(whole, fairways) - flag_size
-    fitting = fitting_count(whole, hull.draft, squares, room)
+    fitting = Fairway { depth: hull.draft, squares }.fitting_count(whole, room)
     if fitting > 0 {
       fairways.push(Fairway { depth: hull.draft, squares: squares[..fitting] })
     }
@@ -80,16 +80,4 @@ fn lay_in_turn(
   }
 
   Laid { fairways, is_blocked: false }
-}
-
-// Returns how many of the squares, from the first on, a fairway can show in `bits`.
-fn fitting_count(whole: Patch, depth: i16, squares: [Patch], bits: Int) -> Int {
-  var fitting = 0, too_many = squares.size + 1, tried = squares.size
-  while fitting + 1 < too_many {
-    flats = Fairway { depth, squares: copy squares[..tried] }
-    if flats.bit_count(whole) <= bits { fitting = tried } else { too_many = tried }
-    tried = (fitting + too_many) / 2
-  }
-
-  fitting
 }
