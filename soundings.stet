@@ -4,8 +4,8 @@ pub module
 
 import ./src/clearance
 import ./src/coarse
-import ./src/compress { compress, read_back, smallest_size }
-import ./src/file
+import ./src/compress { compress, smallest_size }
+import ./src/file { read_back }
 import ./src/grid
 import ./src/passage { Hull }
 

@@ -1,7 +1,7 @@
 // Decides what goes in a file. Nothing here is trusted: `encode` checks the file that it makes.
 
 import ./fairway { Fairway }
-import ./file
+import ./file { read_back }
 import ./grid { Grid }
 import ./passage { Channel, Hull, controlling_depth }
 import ./patch { Patch }
@@ -74,11 +74,6 @@ fn hardest(hulls: [Hull]) -> List<Hull> {
   }
 
   kept.reversed()
-}
-
-// Returns the chart in a file that was made from this survey.
-pub fn read_back(bytes: [u8], survey: Grid) -> Grid {
-  file.read(bytes, survey.cells.size) catch e { panic("the encoder can't read its own file: {e}") }
 }
 
 // Returns a fairway that fits, for the deepest of the drafts beyond `charted_depth` that it can. A

@@ -79,6 +79,11 @@ pub fn read(bytes: [u8], max_cells: Int) -> Grid fails DecodeError {
   chart
 }
 
+// Returns the chart in a file that was made from this survey.
+pub fn read_back(bytes: [u8], survey: Grid) -> Grid {
+  read(bytes, survey.cells.size) catch e { panic("the encoder can't read its own file: {e}") }
+}
+
 fn read_side(edit input: Reader) -> Side {
   Side.of(read_unsigned(edit input, side_order) + 1) else fail BadNumber {}
 }
