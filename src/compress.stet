@@ -9,8 +9,9 @@ import ./pyramid { Pyramid }
 import ./refine { refine }
 import ./relief { Node, flags_size }
 import ./route { Route, find_route }
+import ./sketch { Sketch }
 import ./track { find_track }
-import ./turns { Laid, lay_fairways }
+import ./turns { Laid, lay_fairways, swap_in_turn }
 import ./worth { Scale }
 
 // Returns the size in bytes of a file that shows nothing.
@@ -52,7 +53,16 @@ pub fn compress(survey: Grid, channel: Channel, hulls: [Hull], budget: Size) -> 
   // Boats of one cell can share one fairway. Use it if it lets more of them through, and leave
   // what's over to the boats that are deeper still.
   charted_depth = controlling_depth(read_back(bytes, survey), channel)
-  flats = deepest_fairway(shoals, channel, drafts, charted_depth, fairway_bits) else return bytes
+  fairway = deepest_fairway(shoals, channel, drafts, charted_depth, fairway_bits)
+
+  // So far, slopes were only tried for the deepest boat. A shallower one's may keep more.
+  depth = fairway.map(found => Int(found.depth)) else charted_depth
+  if hulls.size > 1 and drafts.first_where(draft => draft > depth) is some(first_lost) {
+    in_turn = swap_in_turn(Sketch.new(shoals, channel), scale, hulls, budget)
+    if controlling_depth(read_back(in_turn, survey), channel) >= first_lost { return in_turn }
+  }
+
+  flats = fairway else return bytes
   still_blocked = if flats.depth == drafts.last() { tracks[..0] } else { tracks[..] }
   rest = refine(shoals, scale, still_blocked, bits - flats.bit_count(whole))
   file.write(whole, rest.nodes, [flats])

@@ -96,6 +96,17 @@ test "no boat of one cell is lost again as the budget grows" (reach: Reach) {
   expect_no_boat_lost_again(survey, channel, boats)
 }
 
+test "a decoder from before beams reads every file for boats of one cell" (
+  reach: Reach,
+  spare: u8,
+) {
+  Traffic { survey, channel, boats } = reach.traffic([1])
+  for budget in 8 + spare % 8..80 by 8 {
+    bytes = encode(survey, channel, boats, budget).file
+    expect decode_before_beams(bytes) == decode(bytes)
+  }
+}
+
 test "a file for one boat, for none, or that keeps a whole fleet of one cell, never changes" {
   set_time_limit(120s)
   var checksum: u32 = 0

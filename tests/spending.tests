@@ -3,31 +3,41 @@
 import soundings { Boat, Channel, Depth, Grid }
 import /src/pyramid { Pyramid }
 import /src/route { find_route }
-import /src/samples { River, Sample, can_pass }
+import /src/samples { River, Sample, Shelf, can_pass }
 import ./plain_decoder { plain_decode }
 
 type Spare = Int where 0 <= it <= 12
 type Percent = Int where 0 <= it <= 100
 
-// While a boat is lost, each step has to be in a patch that hides part of the deepest boat's route,
-// and a fairway has to get a boat through.
+// While a boat is lost, each step has to be in a patch that hides part of one boat's route, and a
+// fairway has to be along a boat's route. Unless the file lets some boat through, it has only the
+// steps for the deepest.
 fn expect_nothing_cosmetic(survey: Grid, channel: Channel, drafts: [Int], budget: Int) {
   boats = drafts.map(draft => Boat { name: "draws {draft}", draft })
   encoded = soundings.encode(survey, channel, boats, budget)
   if encoded.lost == [] { return }
 
-  deepest = drafts.max() else panic("a boat is lost, so there is one")
-  route = find_route(Pyramid.new(survey), channel, i16(deepest)) else panic("no route")
   contents = plain_decode(encoded.file)
-  for step in contents.steps {
-    shown = route.cells.filter_map(cell => step.shown.get((cell.x, cell.y)))
-    expect shown.any(depth => depth < deepest or not step.is_surveyed)
+  expect contents.fairway_depths.size <= 1
+  for square in contents.squares {
+    expect drafts.has(square.depth) and encoded.lost != boats
+    expect route_cells(survey, channel, square.depth).any(cell => square.cells.has(cell))
   }
 
-  expect contents.fairway_depths.size <= 1
-  for depth in contents.fairway_depths {
-    expect drafts.has(depth) and can_pass(contents.chart, channel, depth)
-  }
+  served = drafts.filter(draft => encoded.lost != boats or draft == drafts.max())
+  expect served.any(draft => {
+    route = route_cells(survey, channel, draft)
+    contents.steps.all(step => {
+      route
+        .filter_map(cell => step.shown.get(cell))
+        .any(depth => depth < draft or not step.is_surveyed)
+    })
+  })
+}
+
+fn route_cells(survey: Grid, channel: Channel, draft: Int) -> List<(Int, Int)> {
+  route = find_route(Pyramid.new(survey), channel, i16(draft)) else panic("no route")
+  route.cells.map(cell => (cell.x, cell.y))
 }
 
 test "on a river, nothing is spent on cosmetic detail while a boat is lost" (
@@ -36,6 +46,26 @@ test "on a river, nothing is spent on cosmetic detail while a boat is lost" (
 ) {
   for budget in [10 + spare, 23 + spare, 36 + spare] {
     expect_nothing_cosmetic(river.survey(), river.channel(), river.drafts(), budget)
+  }
+}
+
+test "on a shelf, nothing is spent on cosmetic detail while a boat is lost" (
+  shelf: Shelf,
+  spare: Spare,
+) {
+  deepest = soundings.controlling_depth(shelf.survey(), shelf.channel())
+  drafts = [deepest / 2, deepest * 3 / 4, deepest]
+  for budget in [10 + spare, 23 + spare, 36 + spare] {
+    expect_nothing_cosmetic(shelf.survey(), shelf.channel(), drafts, budget)
+  }
+}
+
+test "what's left after a shallower boat's slopes goes to a lost boat's fairway" {
+  shelf = Shelf { length: 126, breadth: 8, seed: 21 }
+  deepest = soundings.controlling_depth(shelf.survey(), shelf.channel())
+  drafts = [deepest / 2, deepest * 3 / 4, deepest]
+  for budget in 10..50 {
+    expect_nothing_cosmetic(shelf.survey(), shelf.channel(), drafts, budget)
   }
 }
 
