@@ -3,6 +3,7 @@
 import crc
 import random
 import soundings { Boat, Channel, Depth, Grid, controlling_depth, decode, encode }
+import /demo/river
 import /src/samples { River, Sample, Shelf }
 import ./beams { between, fleet }
 import ./fleets { expect_no_boat_lost_again }
@@ -31,6 +32,50 @@ test "a deep boat doesn't shut a shallow one out of the shelf" {
     expect controlling_depth(chart, channel) >= boats[kept - 1].draft
     expect decode_before_beams(encoded.file) == chart
   }
+}
+
+// Expects each budget to keep the first boats, as many as are given with it. If `is_exact`, the
+// rest have to be lost.
+fn expect_kept(
+  survey: Grid,
+  channel: Channel,
+  boats: [Boat],
+  counts: [(Int, Int)],
+  is_exact: Bool = true,
+) {
+  for (budget, count) in counts {
+    encoded = encode(survey, channel, boats, budget)
+    expect encoded.too_deep == [] and encoded.too_wide == []
+    expect boats[..count].all(boat => not encoded.lost.has(boat))
+    expect not is_exact or encoded.lost == boats[count..]
+  }
+}
+
+const barges = [(120, 9), (130, 9), (140, 9), (285, 9)]
+
+test "a wide boat on the demo's river doesn't wait for a much deeper one" {
+  counts = [(28, 1), (57, 2), (88, 3), (147, 4)]
+  expect_kept(
+    river.survey(1024, 256),
+    river.channel(1024, 256),
+    fleet(barges),
+    counts,
+    is_exact: false,
+  )
+}
+
+test "the order on the demo's river leaves out repeats, and boats that can't get through" {
+  survey = river.survey(1024, 256)
+  channel = river.channel(1024, 256)
+  boats = fleet(barges.reversed() + barges + [(400, 9), (120, 300)])
+  encoded = encode(survey, channel, boats, 88)
+  expect encoded.file == encode(survey, channel, fleet(barges), 88).file
+  expect encoded.too_deep == fleet([(400, 9)]) and encoded.too_wide == fleet([(120, 300)])
+}
+
+test "a deep wide boat doesn't shut a shallow one out of the short shelf" {
+  survey = shelf(1024, 61)
+  expect_kept(survey, along_the_last_row(survey), fleet([(300, 3), (750, 3)]), [(13, 1), (710, 2)])
 }
 
 type Reach = shelf(Shelf) | river(River) | any_bed(Sample)
