@@ -4,7 +4,7 @@ import crc
 import random
 import soundings { Boat, Channel, Depth, Grid, controlling_depth, decode, encode }
 import /demo/river
-import /src/samples { River, Sample, Shelf }
+import /src/samples { River, Sample, Shelf, SmallBeam }
 import ./beams { between, fleet }
 import ./fleets { expect_no_boat_lost_again }
 import ./plain_decoder { decode_before_beams }
@@ -138,6 +138,17 @@ test "no boat of one cell waits for those behind it" (reach: Reach) {
 test "no boat of one cell is lost again as the budget grows" (reach: Reach) {
   set_time_limit(120s)
   Traffic { survey, channel, boats } = reach.traffic([1])
+  expect_no_boat_lost_again(survey, channel, boats)
+}
+
+test "no boat waits for those behind it, at any one beam" (reach: Reach, beam: SmallBeam) {
+  set_time_limit(120s)
+  reach.traffic([beam]).expect_needs_met()
+}
+
+test "no boat is lost again as the budget grows, at any one beam" (reach: Reach, beam: SmallBeam) {
+  set_time_limit(120s)
+  Traffic { survey, channel, boats } = reach.traffic([beam])
   expect_no_boat_lost_again(survey, channel, boats)
 }
 
