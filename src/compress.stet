@@ -42,6 +42,10 @@ pub fn compress(survey: Grid, channel: Channel, hulls: [Hull], budget: Size) -> 
   fairway_bits = bits - flags_size(whole, false)
   if hulls.any(hull => hull.beam > 1) {
     Laid { fairways, is_blocked } = lay_fairways(shoals, channel, hulls, tracks, fairway_bits)
+    if is_blocked and hulls.size > 1 and hulls.all(hull => hull.beam == hulls[0].beam) {
+      return swap_in_turn(Sketch.new(shoals, channel), scale, hulls, budget)
+    }
+
     if is_blocked {
       return file.write(whole, [Node { is_surveyed: false }], fairways)
     }

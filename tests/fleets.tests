@@ -6,7 +6,7 @@ import soundings {
 }
 import /src/passage { Hull }
 import /src/pyramid { Pyramid }
-import /src/samples { River, Sample, can_pass, is_within }
+import /src/samples { River, Sample, Shelf, can_pass, is_within }
 import /src/track { find_track }
 import ./plain_decoder { decode_before_beams, plain_decode }
 
@@ -81,13 +81,7 @@ test "with room to spare, a fleet's chart is the survey" (sample: Sample) {
   expect decode(encode(survey, sample.channel(), boats, 1 << 30).file) == survey
 }
 
-test "while a boat is lost, the file has only fairways, and each square is on a boat's strip" (
-  river: River,
-  spare: u8,
-) {
-  survey = river.survey()
-  channel = river.channel()
-  boats = passing_fleet(survey, channel, river.seed)
+fn expect_nothing_cosmetic(survey: Grid, channel: Channel, boats: [Boat], spare: u8) {
   if boats.all(boat => boat.beam == 1) { return }
 
   shoals = Pyramid.new(survey)
@@ -102,13 +96,36 @@ test "while a boat is lost, the file has only fairways, and each square is on a 
       == boats.filter(boat => not can_pass(contents.chart, channel, boat.draft, boat.beam))
     if encoded.lost == [] { continue }
 
-    expect contents.steps.is_empty()
+    for step in contents.steps {
+      expect any i, boat in boats {
+        strips[i]
+          .filter_map(cell => step.shown.get((cell.x, cell.y)))
+          .any(depth => depth < boat.draft or not step.is_surveyed)
+      }
+    }
+
     for square in contents.squares {
       expect any i, boat in boats {
         boat.draft == square.depth and strips[i].any(cell => square.cells.has((cell.x, cell.y)))
       }
     }
   }
+}
+
+test "while a boat is lost on a river, each step and square is for a boat's strip" (
+  river: River,
+  spare: u8,
+) {
+  boats = passing_fleet(river.survey(), river.channel(), river.seed)
+  expect_nothing_cosmetic(river.survey(), river.channel(), boats, spare)
+}
+
+test "while a boat is lost on a shelf, each step and square is for a boat's strip" (
+  shelf: Shelf,
+  spare: u8,
+) {
+  boats = passing_fleet(shelf.survey(), shelf.channel(), shelf.seed)
+  expect_nothing_cosmetic(shelf.survey(), shelf.channel(), boats, spare)
 }
 
 test "a decoder from before beams reads a fleet's file rightly, or refuses it" (
