@@ -78,6 +78,26 @@ test "a deep wide boat doesn't shut a shallow one out of the short shelf" {
   expect_kept(survey, along_the_last_row(survey), fleet([(300, 3), (750, 3)]), [(13, 1), (710, 2)])
 }
 
+fn gapped_reach() -> Grid {
+  Grid.filled_by(1024, 64, (x, y) => if y == 30 and x % 16 == 0 {
+    none
+  } else {
+    Depth.of(100 + 4 * y)
+  })
+}
+
+test "a wide boat doesn't shut a narrow one out of the gapped reach" {
+  survey = gapped_reach()
+  expect_kept(survey, along_the_last_row(survey), fleet([(352, 1), (200, 33)]), [(48, 1), (330, 2)])
+}
+
+test "on the short shelf, the narrower boat comes first, and the other pays only for itself" {
+  survey = shelf(1024, 61)
+  channel = along_the_last_row(survey)
+  expect_kept(survey, channel, fleet([(300, 1), (750, 3)]), [(13, 1), (710, 2)])
+  expect_kept(survey, channel, fleet([(750, 1), (300, 3)]), [(390, 1), (403, 2)], is_exact: false)
+}
+
 type Reach = shelf(Shelf) | river(River) | any_bed(Sample)
 
 // A survey, and some boats that it lets through, in the order that they're served.
