@@ -7,7 +7,7 @@ import /demo/river
 import /src/samples { River, Sample, Shelf, SmallBeam }
 import ./beams { between, fleet }
 import ./fleets { expect_no_boat_lost_again }
-import ./plain_decoder { decode_before_beams }
+import ./plain_decoder { decode_before_beams, plain_decode }
 
 // An even slope, with a deep gully from `first_deep_row` on.
 fn shelf(length: Int, first_deep_row: Int) -> Grid {
@@ -142,13 +142,24 @@ fn own_need(survey: Grid, channel: Channel, boat: Boat) -> Int {
 }
 
 // A boat is kept if the budget covers its own need and those of all the boats ahead of it.
+// README.md gives the one limit: with several beams, this ends at a boat that needs slopes, if
+// those ahead of it already have some.
 fn Traffic.expect_needs_met(self) {
-  var budget = 0
+  has_several_beams = @boats.any(boat => boat.beam != @boats[0].beam)
+  var budget = 0, is_sloped = false
   for boat in @boats {
-    budget += own_need(@survey, @channel, boat)
-    expect not encode(@survey, @channel, @boats, budget).lost.has(boat)
+    need = own_need(@survey, @channel, boat)
+    alone = encode(@survey, @channel, [boat], need)
+    if has_several_beams and is_sloped and has_slopes(alone.file) { return }
+
+    budget += need
+    together = encode(@survey, @channel, @boats, budget)
+    expect not together.lost.has(boat)
+    is_sloped = together.lost != [] and has_slopes(together.file)
   }
 }
+
+fn has_slopes(bytes: List<u8>) -> Bool { not plain_decode(bytes).steps.is_empty() }
 
 test "no boat of one cell waits for those behind it" (reach: Reach) {
   set_time_limit(120s)
@@ -169,6 +180,23 @@ test "no boat waits for those behind it, at any one beam" (reach: Reach, beam: S
 test "no boat is lost again as the budget grows, at any one beam" (reach: Reach, beam: SmallBeam) {
   set_time_limit(120s)
   Traffic { survey, channel, boats } = reach.traffic([beam])
+  expect_no_boat_lost_again(survey, channel, boats)
+}
+
+test "no boat waits for those behind it, at several beams" (
+  reach: Reach,
+  beams: (SmallBeam, SmallBeam),
+) {
+  set_time_limit(120s)
+  reach.traffic([1, beams.0, beams.0 + beams.1]).expect_needs_met()
+}
+
+test "no boat is lost again as the budget grows, at several beams" (
+  reach: Reach,
+  beams: (SmallBeam, SmallBeam),
+) {
+  set_time_limit(120s)
+  Traffic { survey, channel, boats } = reach.traffic([1, beams.0, beams.0 + beams.1])
   expect_no_boat_lost_again(survey, channel, boats)
 }
 
