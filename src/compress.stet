@@ -5,13 +5,14 @@ import ./file { read_back }
 import ./grid { Grid }
 import ./passage { Channel, Hull, controlling_depth }
 import ./patch { Patch }
+import ./plane { Plane }
 import ./pyramid { Pyramid }
 import ./refine { refine }
 import ./relief { Node, flags_size }
-import ./route { Route, find_route }
+import ./route { Route, find_route, squares_over }
 import ./sketch { Sketch }
-import ./track { find_track }
-import ./turns { Laid, lay_fairways, swap_in_turn }
+import ./track { Track, find_track }
+import ./turns { add_in_turn, swap_in_turn }
 import ./worth { Scale }
 
 // Returns the size in bytes of a file that shows nothing.
@@ -41,17 +42,24 @@ pub fn compress(survey: Grid, channel: Channel, hulls: [Hull], budget: Size) -> 
   // There isn't room to show the tracks in slopes, so start again with fairways.
   fairway_bits = bits - flags_size(whole, false)
   if hulls.any(hull => hull.beam > 1) {
-    Laid { fairways, is_blocked } = lay_fairways(shoals, channel, hulls, tracks, fairway_bits)
-    if is_blocked and hulls.size > 1 and hulls.all(hull => hull.beam == hulls[0].beam) {
-      return swap_in_turn(Sketch.new(shoals, channel), scale, hulls, budget)
+    Laid { fairways, is_blocked } = lay_fairways(shoals, channel, tracks, fairway_bits)
+    if not is_blocked {
+      detail = refine(shoals, scale, [], bits - file.fairways_size(whole, fairways))
+      return file.write(whole, detail.nodes, fairways)
     }
 
-    if is_blocked {
-      return file.write(whole, [Node { is_surveyed: false }], fairways)
+    // A wide boat may get through on a fairway that isn't finished.
+    unfinished = file.write(whole, [Node { is_surveyed: false }], fairways)
+    if hulls.size == 1 or opens_all(read_back(unfinished, survey), channel, tracks) {
+      return unfinished
     }
 
-    detail = refine(shoals, scale, [], bits - file.fairways_size(whole, fairways))
-    return file.write(whole, detail.nodes, fairways)
+    blank = Sketch.new(shoals, channel)
+    return if hulls.all(hull => hull.beam == hulls[0].beam) {
+      swap_in_turn(blank, scale, hulls, budget)
+    } else {
+      add_in_turn(blank, scale, hulls, budget)
+    }
   }
 
   // Boats of one cell can share one fairway. Use it if it lets more of them through, and leave
@@ -88,6 +96,46 @@ fn hardest(hulls: [Hull]) -> List<Hull> {
   }
 
   kept.reversed()
+}
+
+// `is_blocked` says that the bits ran out before every track had been shown.
+data Laid { fairways: List<Fairway>, is_blocked: Bool }
+
+// Gives each track whose boat is still stopped a fairway over what the earlier ones left too
+// shallow. The first that doesn't fit gets what's left.
+fn lay_fairways(shoals: Pyramid, channel: Channel, tracks: [Track], bits: Int) -> Laid {
+  claim every flats in result.fairways { flats.is_deep(shoals.survey) }
+
+  whole = Patch.whole(shoals.survey)
+  var fairways = List<Fairway>(), chart = Grid.new(whole.width, whole.height)
+  for track in tracks {
+    hull = track.hull
+    if controlling_depth(chart, channel, hull.beam) >= hull.draft { continue }
+
+    shallows = track.strip().filter(cell => chart.stored_at(cell.x, cell.y) < hull.draft)
+    squares = squares_over(shoals, shallows, hull.draft)
+    flag_size = Int(not fairways.is_empty())
+    room = bits - file.fairways_size(whole, fairways) - flag_size
+    fitting = Fairway { depth: hull.draft, squares }.fitting_count(whole, room)
+    if fitting > 0 {
+      fairways.push(Fairway { depth: hull.draft, squares: squares[..fitting] })
+    }
+
+    if fitting < squares.size { return Laid { fairways, is_blocked: true } }
+
+    for square in squares { Plane { level: hull.draft }.paint(edit chart, square) }
+  }
+
+  Laid { fairways, is_blocked: false }
+}
+
+// Whether a chart lets through the boat of each track. The last is the likeliest to be stopped.
+fn opens_all(chart: Grid, channel: Channel, tracks: [Track]) -> Bool {
+  for track in reverse tracks {
+    if controlling_depth(chart, channel, track.hull.beam) < track.hull.draft { return false }
+  }
+
+  true
 }
 
 // Returns a fairway that fits, for the deepest of the drafts beyond `charted_depth` that it can. A

@@ -1,20 +1,11 @@
-// Gives fairways to a fleet that has wide boats, when there isn't room to show its tracks in
-// slopes.
+// Shares out a budget that can't keep every boat. The boats take turns, in the order of their
+// hulls, and each is shown in slopes or by a fairway, whichever is cheaper.
 //
-// A fairway can let through wider boats than it was made for, and so can several together. To swap
-// one for another could therefore lose a boat. So the fairways come in an order that doesn't depend
-// on the budget, and more bits only add to them, until there's room for every boat.
+// The turns that are taken don't depend on the budget, which only says where they stop. So a larger
+// one never loses a boat.
 
-import ./fairway { Fairway }
-import ./file { fairways_size }
-import ./grid { Grid }
-import ./passage { Channel, Hull, controlling_depth }
-import ./patch { Patch }
-import ./plane { Plane }
-import ./pyramid { Pyramid }
-import ./route { squares_over }
+import ./passage { Hull }
 import ./sketch { Goal, Sketch }
-import ./track { Track, find_track }
 import ./worth { Scale }
 
 // Serves hulls of one beam, which are in rising order. Any file that lets one through lets the
@@ -37,6 +28,37 @@ pub fn swap_in_turn(blank: Sketch, scale: Scale, hulls: [Hull], budget: Int) -> 
     _ = sketch.grow(goal, turn.way, turn.size)
     measured += turn.size - blank.size()
     kept = kept_count(sketch, hulls)
+  }
+
+  sketch.polish(scale, budget)
+  sketch.bytes()
+}
+
+// Serves hulls of several beams, which are in rising order. What's shown for one boat may let a
+// wider one through, so nothing can be replaced, and each turn adds to the last.
+pub fn add_in_turn(blank: Sketch, scale: Scale, hulls: [Hull], budget: Int) -> List<u8> {
+  var sketch = blank, narrower = 0, measured = 0
+  for alike in hulls.chunks_by(hull => hull.beam) {
+    var kept = kept_count(sketch, alike)
+    while kept < alike.size {
+      var goal = sketch.goal_for(alike[kept])
+      var turn = sketch.cheapest_turn(goal)
+      measured += turn.size - sketch.size()
+
+      // If a deeper boat's turn serves this one in time, it saves showing the same water twice.
+      allowance = least_needed(blank, narrower + kept + 1, measured)
+      if deeper_goal(sketch, alike[kept..], allowance) is some(deeper) {
+        goal = deeper
+        turn = sketch.cheapest_turn(goal)
+        measured += turn.size - sketch.size()
+      }
+
+      _ = sketch.grow(goal, turn.way, min(turn.size, budget))
+      if turn.size > budget { return sketch.bytes() }
+      kept = kept_count(sketch, alike)
+    }
+
+    narrower += alike.size
   }
 
   sketch.polish(scale, budget)
@@ -80,71 +102,4 @@ fn deeper_goal(sketch: Sketch, waiting: [Hull], allowance: Int) -> Goal? {
   }
 
   best
-}
-
-// `is_blocked` says that the bits ran out before every boat had had its turn.
-pub data Laid { fairways: List<Fairway>, is_blocked: Bool }
-
-// The tracks are those that will do for all of the hulls, which are in rising order.
-pub fn lay_fairways(
-  shoals: Pyramid,
-  channel: Channel,
-  hulls: [Hull],
-  tracks: [Track],
-  bits: Int,
-) -> Laid {
-  for_all = lay_in_turn(shoals, channel, tracks.map(track => track.hull), tracks, bits)
-  if for_all.is_blocked {
-    lay_in_turn(shoals, channel, turns(hulls), tracks, bits)
-  } else {
-    for_all
-  }
-}
-
-// Returns the hulls that get a fairway of their own, in order. One serves the shallower hulls of
-// its beam too, so for each beam these are the 1st, 2nd, 4th, 8th and so on, and the last.
-// Otherwise a long list of drafts would spend the budget on showing the same water over and over.
-fn turns(hulls: [Hull]) -> List<Hull> {
-  var chosen = List<Hull>()
-  for alike in hulls.chunks_by(hull => hull.beam) {
-    for i, hull in alike {
-      if (i + 1).is_power_of_two() or i + 1 == alike.size { chosen.push(hull) }
-    }
-  }
-
-  chosen
-}
-
-// Gives each hull that's still stopped a fairway over what the earlier ones left too shallow. The
-// first that doesn't fit gets what's left.
-fn lay_in_turn(
-  shoals: Pyramid,
-  channel: Channel,
-  hulls: [Hull],
-  found: [Track],
-  bits: Int,
-) -> Laid {
-  claim every flats in result.fairways { flats.is_deep(shoals.survey) }
-
-  whole = Patch.whole(shoals.survey)
-  var fairways = List<Fairway>(), chart = Grid.new(whole.width, whole.height)
-  for hull in hulls {
-    if controlling_depth(chart, channel, hull.beam) >= hull.draft { continue }
-
-    track = found.first_where(known => known.hull == hull) else find_track(shoals, channel, hull)
-    shallows = track.strip().filter(cell => chart.stored_at(cell.x, cell.y) < hull.draft)
-    squares = squares_over(shoals, shallows, hull.draft)
-    flag_size = Int(not fairways.is_empty())
-    room = bits - fairways_size(whole, fairways) - flag_size
-    fitting = Fairway { depth: hull.draft, squares }.fitting_count(whole, room)
-    if fitting > 0 {
-      fairways.push(Fairway { depth: hull.draft, squares: squares[..fitting] })
-    }
-
-    if fitting < squares.size { return Laid { fairways, is_blocked: true } }
-
-    for square in squares { Plane { level: hull.draft }.paint(edit chart, square) }
-  }
-
-  Laid { fairways, is_blocked: false }
 }
