@@ -98,6 +98,15 @@ test "on the short shelf, the narrower boat comes first, and the other pays only
   expect_kept(survey, channel, fleet([(750, 1), (300, 3)]), [(390, 1), (403, 2)], is_exact: false)
 }
 
+// README.md gives this as the limit of the second rule.
+test "a boat whose slopes have to go under another's may need more, but no more than its fairway" {
+  survey = Grid.filled_by(1024, 64, (_, y) => Depth.of(100 + 4 * y + 20 * max(y - 40, 0)))
+  channel = along_the_last_row(survey)
+  boats = fleet([(800, 1), (200, 33)])
+  expect boats.map(boat => own_need(survey, channel, boat)) == [188, 13]
+  expect_kept(survey, channel, boats, [(188, 1), (380, 1), (381, 2)])
+}
+
 type Reach = shelf(Shelf) | river(River) | any_bed(Sample)
 
 // A survey, and some boats that it lets through, in the order that they're served.
