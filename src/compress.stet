@@ -178,7 +178,8 @@ fn deepest_fairway(
 // Returns none if the draft's fairway takes more than `bits`.
 fn fairway_within(shoals: Pyramid, channel: Channel, draft: i16, bits: Int) -> Fairway? {
   flats = Fairway { depth: draft, squares: route_for(shoals, channel, draft).squares }
-  if flats.bit_count(Patch.whole(shoals.survey)) <= bits { flats } else { none }
+  fitting = flats.fitting_count(Patch.whole(shoals.survey), bits)
+  if fitting == flats.squares.size { flats } else { none }
 }
 
 fn route_for(shoals: Pyramid, channel: Channel, draft: i16) -> Route {
