@@ -14,6 +14,8 @@ None.
 8. No shoal is skipped: a cell of a coarser grid is never deeper than any depth in its square.
 9. Making a coarser grid leaves the given one as it was.
 10. A partly surveyed square of a coarser grid is unknown, with no exception.
+11. No other boat on the list can cost the first boat in README.md's order its passage.
+12. A larger budget never loses a boat that a smaller one kept.
 
 ## Other rules
 - A boat covers a square whose side is its beam. It floats where every cell under it is on the grid, known and deep enough, and moves one cell at a time along a row or a column. It may start in any position that covers one end, and finish in any that covers the other.
@@ -26,8 +28,8 @@ None.
 - Only the sender is told who is lost. The file holds just depths.
 - A wide boat costs about what its strip of water costs.
 - Leftover bytes go to a passage that's still lost, even if they can't open it. To spend them elsewhere, encode again without that boat.
-- Listing one boat may lose another, and that's reported.
-- A larger budget never loses a boat that a smaller one kept, but it may give a coarser chart.
+- Listing one boat may lose another, and that's reported. But it can't lose the first in the order, nor a later one whose budget covers the own needs up to its own, within the limit that README.md gives.
+- A larger budget may give a coarser chart.
 - The same input always gives the same file. It can be a few bytes under its budget, since encoding stops at the first step that doesn't fit.
-- If every boat that can get through has a beam of 1, the file is the one that was made before boats had beams. Files from then still decode.
+- If every boat that can get through has a beam of 1, the file is the one that was made before boats had beams, unless that one loses a boat and another keeps more. Either way, a decoder from then reads it. Files from then still decode.
 - A fairway shows just the draft that it was made for, so a boat that draws a little more or is a little wider, and wasn't listed, may find the channel closed.

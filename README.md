@@ -39,7 +39,7 @@ Depths are whole numbers from -32,767 to 32,767, in the same unit as the drafts.
 
 A boat covers a square whose side is its beam, in cells. It moves along rows and columns, from any position that covers one end to any that covers the other, and needs a depth of at least its draft under every cell. NOTES.md has the other rules.
 
-If no boat has a beam above 1, the file is the same as before there were beams. Otherwise it may hold several fairways, which an older decoder refuses as damaged.
+If no boat has a beam above 1, a decoder from before there were beams can read the file. Otherwise it may hold several fairways, which that decoder refuses as damaged.
 
 ## A coarser grid
 To fit a survey or a chart on a screen, `coarsen` cuts it into squares whose side is the factor, starting at (0, 0), and keeps the shallowest depth in each. Dry land counts. With the trench from above:
@@ -58,13 +58,22 @@ The factor is any whole number of at least 1, and the new width and height are t
 - **A square with any unknown cell is unknown,** since the gap may hide a shoal. So gaps grow with the factor, and can close a passage that the finer grid has.
 
 ## How the budget is spent
-**When the budget can't keep every boat, the narrowest come first, and among boats of one beam, the shallowest.** A boat further down that order may still get through on the water that's shown for the others.
+**When the budget can't keep every boat, the narrowest come first, and among boats of one beam, the shallowest.** That order leaves out boats that are too deep or too wide, and counts repeats once. A boat's *own need* is the smallest budget that keeps it when it's listed alone.
+
+- **The first boat in the order is kept whenever the budget covers its own need,** whoever else is listed.
+- **A later boat is kept whenever the budget covers its own need and those of all the boats ahead of it,** added together. It may get through sooner, on the water that's shown for the others.
+
+**The second rule has one limit, and only in a fleet of several beams.** A file has just one set of sloping patches. If the boats ahead have already cut it up, a boat that's cheapest in slopes can cost more than its own need, though never more than its fairway (see below). The boats behind it then wait longer too. Take a reach of 1024 by 64 with a depth of 100 + 4y, plus 20 for each row past row 40, and ends on its last row. A boat of draft 800 and beam 1 needs 188 bytes, and one of draft 200 and beam 33 needs 13, but to keep both takes 381.
+
+The encoder goes about it like this.
 
 1. A track is found for each boat that the survey lets through, unless another is at least as wide and as deep. Each patch that hides part of the strip of water along a track gets a plane or is split into quarters, until every track is open.
 2. What's left goes to the patches that hide the most water for each bit, with extra weight on water that a boat could use. Dry land waits until no water is hidden. With enough budget, the chart is exact.
-3. If the first step doesn't fit, the encoder starts again with *fairways*: chains of flat patches at a boat's draft, which take far fewer bits.
-   - If every beam is 1, one fairway serves. It tries the deepest boat, and then bisects the others, so it can pass over a boat whose fairway would just fit.
-   - Otherwise each track gets a fairway. If those don't all fit, the boats get them in the order above, and the first that doesn't fit takes what's left. A fairway serves the shallower boats of its beam too, so only a beam's 1st, 2nd, 4th, 8th (and so on) and last drafts get their own.
+3. If the first step doesn't fit, the encoder starts again with *fairways*: chains of flat patches at a boat's draft, which often take far fewer bits. Each track gets one. If every beam is 1, one fairway serves, for the deepest boat that a bisection finds room for.
+4. If a boat is still lost, the boats take turns in the order above. Each is shown in slopes or by a fairway, whichever is cheaper, and the first that doesn't fit takes what's left.
+   - With one beam, each turn replaces the last. With several, each adds to it.
+   - A turn may be for a deeper boat of the same beam, if that serves the boats before it within the two rules. So a long list takes few turns.
+   - If every beam is 1, this file is only used if it keeps more boats than that of step 3.
 
 These are the smallest budgets that keep one boat on the demo's river, in bytes. A beam of 3 can cost less than a beam of 1, because a wide boat's track is found by a slower search that counts bits more closely.
 
@@ -92,7 +101,7 @@ All of these assume that memory doesn't run out. A file of 14 bytes can take 600
 - No unsurveyed cell has a depth.
 - The file is within its budget.
 
-It's proved that those checks never let a bad file out. It isn't proved that `encode` never panics or runs forever. That's tested on hundreds of generated surveys with sides of up to 100, on others with sides of up to 8,191, and on six of 16 million cells.
+It's proved that those checks never let a bad file out. It isn't proved that `encode` never panics or runs forever. That's tested on hundreds of generated surveys with sides of up to 100, on others with sides of up to 8,191, and on several of 16 million cells.
 
 **Proved of parts of the encoder**
 - A plane that's fitted to a patch is nowhere deeper than the patch's soundings.
@@ -104,19 +113,19 @@ It's proved that those checks never let a bad file out. It isn't proved that `en
 These proofs stop before the file. Choosing a flat patch's level, marking the patches that have gaps, counting bits, and writing patches so that they read back are only tested.
 
 **Only tested.** A blank chart that names every passable boat as lost would meet all of the proofs, so how well the budget is spent rests on these.
-- While a passage is lost and every beam is 1, each plane and split in the file is in a patch that hides part of the deepest boat's track, and a fairway is only used to let through a boat that the slopes lose.
-- While a passage is lost and there are wider boats, the file has only fairways, and each of their patches is on a boat's strip.
-- If fairways serve every boat, what's left goes to the rest of the chart.
-- Boats are served in the order above, and a wide one costs about what its strip does.
+- The two rules on own needs, with their limit. They're tried on generated fleets of up to a dozen boats.
+- While a passage is lost, each plane and split in the file is in a patch that hides part of a boat's strip, and each patch of a fairway is on its boat's strip.
+- Once every boat is served, what's left goes to the rest of the chart.
+- A wide boat costs about what its strip does.
 - Nothing is spent on a patch of dry land while any water is hidden.
 - More detail never closes a passage, and a larger budget never loses a boat.
 - The order of the boats, repeats and boats that are too deep or too wide make no difference to the file.
 - A large enough budget gives back the survey exactly.
 - A file that's cut short, or damaged within any four bytes in a row, is refused. The checksum is a CRC-32, which doesn't stop a forger.
 - The decoder agrees with a plain one that shares none of its code.
-- A plain model of the decoder from before beams either reads a file for wide boats rightly or refuses it.
+- A plain model of the decoder from before beams reads every file for boats of one cell, and either reads a file for wide boats rightly or refuses it.
 
-The search for a small file is a heuristic. A lost passage means that this encoder found no way to keep it, and not that none exists. Coming first in the order doesn't make a boat as cheap as it is alone: listing a wide boat can raise the budget that a narrow one needs tenfold. So if a boat that matters is lost, try again with fewer boats.
+The search for a small file is a heuristic. A lost passage means that this encoder found no way to keep it, and not that none exists.
 
 ## Speed
 test/large.stet prints these, for 16 million cells (32 MB) on one core of a Xeon server. It fails if a chart hides much more depth than this.
@@ -131,5 +140,7 @@ test/large.stet prints these, for 16 million cells (32 MB) on one core of a Xeon
 An exact file takes longest: 6.6 MB and 6 s for that river, and 41 MB, 22 s and under 1 GB of memory for the noise.
 
 test/large_beams.stet does the same for beams of 50. With 1 KB, the river takes 0.4 s to encode, and an open lake with gaps 0.6 s. The maze in slow/maze.stet, whose one way fills the grid, takes under 3 s and 1 GB. `controlling_width` takes about 0.4 s. Boats of one beam share most of the work, but each further beam adds about 0.2 s on that river.
+
+test/long_lists.stet encodes for lists of 280 to 5,000 boats, at budgets that can't keep them all, in 1 to 5 s each. Such lists are slower on pure noise or in a maze, at up to about 20 s.
 
 test/large_coarser.stet shrinks 16 million cells in four shapes, at factors from 1 to the largest Int. Each takes at most about 0.1 s, and the script fails at 1 s.
