@@ -5,8 +5,8 @@ import random
 import soundings { Boat, Cell, Channel, Depth, Grid }
 import /demo/river
 
-// A search for each boat would take minutes.
-const time_limit = 60s
+// The gate builds this unoptimized, and a search for each boat would take it many minutes.
+const time_limit = 120s
 
 fn main() {
   winding = river.survey(8192, 2048)

@@ -1,4 +1,4 @@
-// Encodes some fleets at every budget from 13 to 750 bytes, which is too slow for a plain test.
+// Encodes some fleets at every budget from 13 to 750 bytes. The gate doesn't run it.
 
 import soundings { Boat, Cell, Channel, Depth, Grid }
 import /demo/river
