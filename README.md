@@ -65,6 +65,8 @@ The factor is any whole number of at least 1, and the new width and height are t
 
 **The second rule has one limit, and only in a fleet of several beams.** A file has just one set of sloping patches. If the boats ahead have already cut it up, a boat that's cheapest in slopes can cost more than its own need, though never more than its fairway (see below). The boats behind it then wait longer too. Take a reach of 1024 by 64 with a depth of 100 + 4y, plus 20 for each row past row 40, and ends on its last row. A boat of draft 800 and beam 1 needs 188 bytes, and one of draft 200 and beam 33 needs 13, but to keep both takes 381.
 
+A larger budget never loses a boat, but it can give a coarser chart.
+
 The encoder goes about it like this.
 
 1. A track is found for each boat that the survey lets through, unless another is at least as wide and as deep. Each patch that hides part of the strip of water along a track gets a plane or is split into quarters, until every track is open.

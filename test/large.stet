@@ -34,7 +34,7 @@ fn corner_to_corner(grid: Grid) -> Channel {
   Channel { from: Cell { x: 0, y: 0 }, to: Cell { x: grid.width - 1, y: grid.height - 1 } }
 }
 
-// A blank chart keeps rules 1 to 3, so `most_hidden` limits the mean depth that a chart may hide.
+// A blank chart is cautious and fits too, so `most_hidden` limits the mean depth that it may hide.
 fn run(name: Str, survey: Grid, channel: Channel, budget: Int, lost: Int, most_hidden: F64) {
   boats = [Boat { name: "Wren", draft: 120 }, Boat { name: "Ox", draft: 280 }]
   started = Clock.monotonic()

@@ -1,5 +1,5 @@
-// `encode` panics rather than return a file that breaks rules 1 to 3, so its claims would hold if
-// it never returned one. These show that it does, on larger grids than a Sample's.
+// `encode` panics rather than return a file that's too large or too deep, so its claims would hold
+// if it never returned one. These show that it does, on larger grids than a Sample's.
 
 import random
 import soundings { Boat, Side }
