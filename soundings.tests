@@ -1,5 +1,6 @@
 import random
 import ./src/samples { River, Sample, SmallBeam, can_pass, corner_to_corner, drawn, is_within }
+import ./tests/beds { along_the_cut, cut_and_lake, fleet, one_cell_fleet }
 
 type Budget = Int where 8 <= it <= 400
 type SmallDraft = Int where 1 <= it <= 500
@@ -8,8 +9,6 @@ type Sizes = List<(SmallDraft, SmallBeam)> where it.size <= 5
 
 const plenty = Int.max_value()
 
-fn fleet(drafts: [Int]) -> List<Boat> { drafts.map(draft => Boat { name: "draws {draft}", draft }) }
-
 test "the file fits, errs shallow, and names just the boats that it stops" (
   sample: Sample,
   drafts: Drafts,
@@ -17,7 +16,7 @@ test "the file fits, errs shallow, and names just the boats that it stops" (
 ) {
   survey = sample.survey()
   channel = sample.channel()
-  boats = fleet(drafts)
+  boats = one_cell_fleet(drafts)
   encoded = encode(survey, channel, boats, budget)
   chart = decode(encoded.file)
 
@@ -36,7 +35,7 @@ test "boats with beams are each named in the right list, or in none" (
 ) {
   survey = sample.survey()
   channel = sample.channel()
-  boats = sizes.map(((draft, beam)) => Boat { name: "{draft} by {beam}", draft, beam })
+  boats = fleet(sizes.map(((draft, beam)) => (Int(draft), Int(beam))))
   encoded = encode(survey, channel, boats, budget)
   chart = decode(encoded.file)
 
@@ -54,14 +53,14 @@ test "boats with beams are each named in the right list, or in none" (
 }
 
 test "with room to spare, the chart is the survey" (sample: Sample, drafts: Drafts) {
-  encoded = encode(sample.survey(), sample.channel(), fleet(drafts), plenty)
+  encoded = encode(sample.survey(), sample.channel(), one_cell_fleet(drafts), plenty)
   expect decode(encoded.file) == sample.survey()
   expect encoded.lost == []
 }
 
 test "an exact file needs no more budget than its size" (sample: Sample, drafts: Drafts) {
-  exact = encode(sample.survey(), sample.channel(), fleet(drafts), plenty).file
-  expect encode(sample.survey(), sample.channel(), fleet(drafts), exact.size).file == exact
+  exact = encode(sample.survey(), sample.channel(), one_cell_fleet(drafts), plenty).file
+  expect encode(sample.survey(), sample.channel(), one_cell_fleet(drafts), exact.size).file == exact
 }
 
 test "the budget is used up, unless the chart is exact" (
@@ -69,7 +68,7 @@ test "the budget is used up, unless the chart is exact" (
   drafts: Drafts,
   budget: Budget,
 ) {
-  encoded = encode(sample.survey(), sample.channel(), fleet(drafts), budget)
+  encoded = encode(sample.survey(), sample.channel(), one_cell_fleet(drafts), budget)
 
   // No step takes more than 14 bytes.
   expect encoded.file.size >= budget - 14 or decode(encoded.file) == sample.survey()
@@ -77,7 +76,7 @@ test "the budget is used up, unless the chart is exact" (
 
 test "the order of the boats, and any repeats, make no difference to the file" (river: River) {
   survey = river.survey()
-  rising = fleet(river.drafts())
+  rising = one_cell_fleet(river.drafts())
   var mixed = rising + rising, rng = random.new(river.seed)
   rng.shuffle(edit mixed)
 
@@ -96,25 +95,25 @@ test "an even slope takes one plane" {
   expect decode(encode(survey, corner_to_corner(survey), [], 16).file) == survey
 
   // A flat plane would open the passage too, but would hide the rest.
-  expect decode(encode(survey, corner_to_corner(survey), fleet([100]), 16).file) == survey
+  expect decode(encode(survey, corner_to_corner(survey), one_cell_fleet([100]), 16).file) == survey
 }
 
 test "a survey with no soundings is all unknown, and passes nobody" {
   survey = Grid.new(5, 3)
-  encoded = encode(survey, corner_to_corner(survey), fleet([1]), plenty)
+  encoded = encode(survey, corner_to_corner(survey), one_cell_fleet([1]), plenty)
   expect decode(encoded.file) == survey
-  expect encoded.lost == [] and encoded.too_deep == fleet([1])
+  expect encoded.lost == [] and encoded.too_deep == one_cell_fleet([1])
 }
 
 test "the smallest budget gives a blank chart, and a smaller one is refused" {
   survey = drawn("555\n555")
-  boats = fleet([500, Int.max_value(), 100, 501, 100])
+  boats = one_cell_fleet([500, Int.max_value(), 100, 501, 100])
   expect encode(survey, corner_to_corner(survey), boats, each(-1, 0, 7)) fails :budget_below(8)
 
   encoded = encode(survey, corner_to_corner(survey), boats, 8)
   expect decode(encoded.file) == Grid.new(3, 2)
-  expect encoded.lost == fleet([500, 100, 100])
-  expect encoded.too_deep == fleet([Int.max_value(), 501])
+  expect encoded.lost == one_cell_fleet([500, 100, 100])
+  expect encoded.too_deep == one_cell_fleet([Int.max_value(), 501])
 }
 
 test "the smallest budget is a blank chart's size, wherever a side's code gets longer" {
@@ -133,21 +132,6 @@ test "an end outside the grid is refused" {
   expect encode(drawn("55"), channel, [], 100) fails EncodeError.end_outside_grid(outside)
 }
 
-// A lumpy lake takes the lower half. Above it, a cut two cells wide is only just deep enough.
-fn cut_and_lake() -> Grid {
-  Grid.filled_by(32, 32, (x, y) => {
-    if y >= 16 {
-      2000 + 900 * ((x / 4 + y / 4) % 3)
-    } else if y == 5 or y == 6 {
-      210 + x % 3
-    } else {
-      190
-    }
-  })
-}
-
-const along_the_cut = Channel { from: Cell { x: 0, y: 5 }, to: Cell { x: 31, y: 6 } }
-
 // Returns the water that a chart shows in the lake, beyond what the cut's banks have.
 fn lake_water(chart: Grid) -> Int {
   var total = 0
@@ -160,7 +144,7 @@ fn lake_water(chart: Grid) -> Int {
 
 test "a little hidden depth in the cut comes before a great deal in the lake" {
   survey = cut_and_lake()
-  with_boat = decode(encode(survey, along_the_cut, fleet([200]), 150).file)
+  with_boat = decode(encode(survey, along_the_cut, one_cell_fleet([200]), 150).file)
   without = decode(encode(survey, along_the_cut, [], 150).file)
   expect can_pass(with_boat, along_the_cut, 200)
   expect not can_pass(without, along_the_cut, 200)
@@ -168,7 +152,7 @@ test "a little hidden depth in the cut comes before a great deal in the lake" {
 }
 
 test "a budget that's too tight for slopes keeps the passage as a flat fairway" {
-  encoded = encode(cut_and_lake(), along_the_cut, fleet([200, 205]), 32)
+  encoded = encode(cut_and_lake(), along_the_cut, one_cell_fleet([200, 205]), 32)
   expect encoded.lost == []
   expect controlling_depth(decode(encoded.file), along_the_cut) == 205
 }
@@ -177,7 +161,7 @@ test "what's left after a fairway that serves every boat goes to the lake" {
   survey = cut_and_lake()
   var water = 0
   for budget in [35, 45, 64] {
-    chart = decode(encode(survey, along_the_cut, fleet([200, 205]), budget).file)
+    chart = decode(encode(survey, along_the_cut, one_cell_fleet([200, 205]), budget).file)
 
     // No sounding is 205, so this is the fairway.
     expect controlling_depth(chart, along_the_cut) == 205
@@ -189,7 +173,7 @@ test "what's left after a fairway that serves every boat goes to the lake" {
 test "while the cut is closed, the lake gets nothing" {
   survey = cut_and_lake()
   for budget in 8..40 {
-    encoded = encode(survey, along_the_cut, fleet([150, 200]), budget)
+    encoded = encode(survey, along_the_cut, one_cell_fleet([150, 200]), budget)
     expect encoded.lost == [] or lake_water(decode(encoded.file)) == 0
   }
 }
@@ -205,8 +189,8 @@ test "a wooded bank doesn't take the river's detail" {
   channel = Channel { from: Cell { x: 0, y: 8 }, to: Cell { x: 31, y: 8 } }
 
   // This is room for the whole river, and a fifth as much again.
-  budget = encode(river_alone, channel, fleet([250]), plenty).file.size * 6 / 5
-  chart = decode(encode(survey, channel, fleet([250]), budget).file)
+  budget = encode(river_alone, channel, one_cell_fleet([250]), plenty).file.size * 6 / 5
+  chart = decode(encode(survey, channel, one_cell_fleet([250]), budget).file)
   var hidden = 0
   for y in 0..16 {
     for x in 0..32 {
@@ -224,24 +208,24 @@ test "if only some boats can be served, the deepest that fits is" {
   })
 
   channel = Channel { from: Cell { x: 0, y: 0 }, to: Cell { x: 0, y: 30 } }
-  encoded = encode(survey, channel, fleet([400, 100, 201, 200, 401]), 20)
-  expect encoded.lost == fleet([400, 201]) and encoded.too_deep == fleet([401])
+  encoded = encode(survey, channel, one_cell_fleet([400, 100, 201, 200, 401]), 20)
+  expect encoded.lost == one_cell_fleet([400, 201]) and encoded.too_deep == one_cell_fleet([401])
 }
 
 test "a boat that the slopes let through isn't given a fairway" {
   // At these budgets the slopes show the banks, which are just deep enough for the first boat.
   survey = cut_and_lake()
   for budget in 15..29 {
-    encoded = encode(survey, along_the_cut, fleet([190, 200]), budget)
-    expect encoded.lost == fleet([200])
-    expect encoded.file == encode(survey, along_the_cut, fleet([200]), budget).file
+    encoded = encode(survey, along_the_cut, one_cell_fleet([190, 200]), budget)
+    expect encoded.lost == one_cell_fleet([200])
+    expect encoded.file == encode(survey, along_the_cut, one_cell_fleet([200]), budget).file
   }
 }
 
 test "a lost boat only gives up bits to a fairway that opens another's passage" (river: River) {
   survey = river.survey()
   channel = river.channel()
-  boats = fleet(river.drafts())
+  boats = one_cell_fleet(river.drafts())
   for budget in 8..100 {
     // If the deepest boat is lost even when it's alone, that file is all slopes.
     alone = encode(survey, channel, boats.last_items(1), budget)
@@ -265,7 +249,7 @@ fn expect_no_boat_lost_again(survey: Grid, channel: Channel, boats: [Boat], larg
 }
 
 test "a larger budget never loses a boat" (river: River) {
-  expect_no_boat_lost_again(river.survey(), river.channel(), fleet(river.drafts()), 80)
+  expect_no_boat_lost_again(river.survey(), river.channel(), one_cell_fleet(river.drafts()), 80)
 }
 
 test "a larger budget never loses a boat, even where a shallower fairway costs more" {
@@ -282,8 +266,8 @@ test "a larger budget never loses a boat, even where a shallower fairway costs m
   })
 
   channel = Channel { from: Cell { x: 100, y: 100 }, to: Cell { x: 150, y: 150 } }
-  boats = fleet([100, 20_900, 21_000, 25_000, 30_000, 32_000])
-  expect encode(survey, channel, boats, 16).lost == fleet([32_000])
+  boats = one_cell_fleet([100, 20_900, 21_000, 25_000, 30_000, 32_000])
+  expect encode(survey, channel, boats, 16).lost == one_cell_fleet([32_000])
   expect_no_boat_lost_again(survey, channel, boats, 20)
 }
 
@@ -292,8 +276,8 @@ test "a boat that's too deep for the survey gets none of the budget" (
   budget: Budget,
 ) {
   survey = river.survey()
-  boats = fleet(river.drafts())
-  too_deep = fleet([controlling_depth(survey, river.channel()) + 1, 32_768])
+  boats = one_cell_fleet(river.drafts())
+  too_deep = one_cell_fleet([controlling_depth(survey, river.channel()) + 1, 32_768])
   expect encode(survey, river.channel(), too_deep + boats, budget).file
     == encode(survey, river.channel(), boats, budget).file
 }
@@ -303,7 +287,7 @@ test "a file is refused if any four bytes in a row are damaged, or it's cut shor
   budget: Budget,
   damage: u32,
 ) {
-  bytes = encode(river.survey(), river.channel(), fleet(river.drafts()), budget).file
+  bytes = encode(river.survey(), river.channel(), one_cell_fleet(river.drafts()), budget).file
   for at in 1..bytes.size - 3 {
     var damaged = copy bytes
     for i, flips in max(damage, 1).le_bytes() { damaged[at + i] ^= flips }

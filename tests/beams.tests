@@ -5,22 +5,7 @@ import soundings {
   Boat, Cell, Channel, Depth, Grid, controlling_depth, controlling_width, decode, encode,
 }
 import /src/samples { can_pass }
-
-pub fn between(from_x: Int, from_y: Int, to_x: Int, to_y: Int) -> Channel {
-  Channel { from: Cell { x: from_x, y: from_y }, to: Cell { x: to_x, y: to_y } }
-}
-
-// Each size is a draft and a beam.
-pub fn fleet(sizes: [(Int, Int)]) -> List<Boat> {
-  sizes.map(((draft, beam)) => Boat { name: "{draft} by {beam}", draft, beam })
-}
-
-// This is README.md's.
-pub fn trench() -> Grid {
-  Grid.filled_by(200, 40, (_, y) => if y < 2 { none } else { Depth.of(300 - 12 * (y - 21).abs()) })
-}
-
-const along_the_trench = between(0, 21, 199, 21)
+import ./beds { along_the_trench, between, fleet, island, past_the_island, trench }
 
 test "a wider boat has less depth in the trench" {
   depths = [1, 2, 3, 4, 38, 39, 41, Int.max_value()].map(
@@ -71,15 +56,6 @@ test "each boat that the trench stops is named for the right reason" {
   expect encoded.too_deep == fleet([(301, 50)])
   expect encoded.too_wide == fleet([(120, 32), (295, 2), (120, 1000)])
 }
-
-// A deep cut one cell wide runs along one side of it, and a shallow one of six along the other.
-fn island() -> Grid {
-  Grid.filled_by(64, 32, (x, y) => {
-    if x <= 7 or x >= 56 or y == 2 { 400 } else if 20 <= y <= 25 { 200 } else { -50 }
-  })
-}
-
-const past_the_island = between(0, 12, 63, 12)
 
 test "two boats get through on different sides of an island" {
   encoded = encode(island(), past_the_island, fleet([(350, 1), (150, 6)]), 300)

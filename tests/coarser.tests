@@ -2,7 +2,7 @@
 
 import soundings { Cell, Channel, Depth, Grid, coarsen, controlling_depth, decode, encode }
 import /src/samples { Sample, can_pass, drawn }
-import ./beams { between, fleet, trench }
+import ./beds { between, fleet, trench }
 
 type Budget = Int where 8 <= it <= 200
 

@@ -8,21 +8,20 @@ import /src/passage { Hull }
 import /src/pyramid { Pyramid }
 import /src/samples { River, Sample, Shelf, can_pass, is_within }
 import /src/track { find_track }
+import ./beds { along_the_canals, canals, fleet }
 import ./plain_decoder { decode_before_beams, plain_decode }
-
-fn sized(draft: Int, beam: Int) -> Boat { Boat { name: "{draft} by {beam}", draft, beam } }
 
 // Returns up to six boats that the survey lets through, some of them only just.
 fn passing_fleet(survey: Grid, channel: Channel, seed: u32) -> List<Boat> {
-  var rng = random.stream(seed, 2), boats = List<Boat>()
+  var rng = random.stream(seed, 2), sizes = List<(Int, Int)>()
   widest = controlling_width(survey, channel, 1)
   for _ in 0..if widest == 0 { 0 } else { rng.between(2, 6) } {
     beam = rng.between(1, min(widest, 7))
     deepest = controlling_depth(survey, channel, beam)
-    boats.push(sized(if rng.chance(0.3) { deepest } else { rng.between(1, deepest) }, beam))
+    sizes.push((if rng.chance(0.3) { deepest } else { rng.between(1, deepest) }, beam))
   }
 
-  boats
+  fleet(sizes)
 }
 
 // Tries each budget until a little after every boat is kept.
@@ -56,8 +55,8 @@ test "a wide boat that gets through on a narrow one's fairway isn't lost to a de
   // The first boat's fairway is the whole survey. The second's is a line along row 5.
   survey = Grid.filled_by(64, 16, (_, y) => if y == 5 { 400 } else { 100 + 50 * (y % 2) })
   channel = Channel { from: Cell { x: 0, y: 5 }, to: Cell { x: 63, y: 5 } }
-  boats = [sized(100, 1), sized(400, 1), sized(100, 16)]
-  expect encode(survey, channel, boats, 10).lost == [sized(400, 1)]
+  boats = fleet([(100, 1), (400, 1), (100, 16)])
+  expect encode(survey, channel, boats, 10).lost == fleet([(400, 1)])
   expect_no_boat_lost_again(survey, channel, boats)
 }
 
@@ -68,7 +67,7 @@ test "order, repeats and boats that can't get through make no difference" (
   survey = river.survey()
   channel = river.channel()
   boats = passing_fleet(survey, channel, river.seed)
-  stopped = boats.map(boat => sized(controlling_depth(survey, channel, boat.beam) + 1, boat.beam))
+  stopped = fleet(boats.map(boat => (controlling_depth(survey, channel, boat.beam) + 1, boat.beam)))
   var mixed = boats + stopped + boats, rng = random.new(river.seed)
   rng.shuffle(edit mixed)
   expect encode(survey, channel, mixed, 8 + budget).file
@@ -144,25 +143,9 @@ test "a decoder from before beams reads a fleet's file rightly, or refuses it" (
   }
 }
 
-// Three canals join two basins, and each is the only way for one boat. The narrower, the deeper.
-// Below them is a lumpy lake that leads nowhere.
-fn canals() -> Grid {
-  Grid.filled_by(64, 64, (x, y) => match y {
-    33.. => 2000 + 900 * ((x / 4 + y / 4) % 3)
-    32 => 0
-    _ if x < 8 or x >= 56 => 500
-    3 => 400
-    9..=11 => 300
-    17..=21 => 200
-    else => 0
-  })
-}
-
-const along_the_canals = Channel { from: Cell { x: 0, y: 0 }, to: Cell { x: 63, y: 0 } }
-
 test "the narrowest boat is served first, then the shallowest of a beam, and the lake last" {
   survey = canals()
-  boats = [sized(300, 1), sized(400, 1), sized(200, 5)]
+  boats = fleet([(300, 1), (400, 1), (200, 5)])
   var reports = List<List<Boat>>()
   for budget in 8..200 {
     encoded = encode(survey, along_the_canals, boats, budget)
@@ -180,7 +163,7 @@ test "the narrowest boat is served first, then the shallowest of a beam, and the
 }
 
 test "a decoder from before beams refuses a file with a fairway for each canal" {
-  boats = [sized(400, 1), sized(300, 3), sized(200, 5)]
+  boats = fleet([(400, 1), (300, 3), (200, 5)])
   bytes =
     encode(canals(), along_the_canals, boats, budget_for(canals(), along_the_canals, boats)).file
   expect plain_decode(bytes).fairway_depths.size == 3
@@ -202,11 +185,10 @@ fn budget_for(survey: Grid, channel: Channel, boats: [Boat]) -> Int {
 
 test "boats cost no more together than apart, and one that can follow another costs nothing" {
   survey = canals()
-  boats = [sized(400, 1), sized(300, 3), sized(200, 5)]
+  boats = fleet([(400, 1), (300, 3), (200, 5)])
   together = budget_for(survey, along_the_canals, boats)
   expect together < boats.sum(boat => budget_for(survey, along_the_canals, [boat]))
-  expect together
-    == budget_for(survey, along_the_canals, boats[..] + [sized(250, 2), sized(100, 5)])
+  expect together == budget_for(survey, along_the_canals, boats[..] + fleet([(250, 2), (100, 5)]))
 }
 
 test "on a reach with gaps, a wide boat costs about what a narrow one does" {
@@ -216,9 +198,9 @@ test "on a reach with gaps, a wide boat costs about what a narrow one does" {
   })
 
   channel = Channel { from: Cell { x: 0, y: 60 }, to: Cell { x: 999, y: 60 } }
-  expect [1, 3, 5].all(beam => budget_for(survey, channel, [sized(280, beam)]) < 180)
+  expect [1, 3, 5].all(beam => budget_for(survey, channel, fleet([(280, beam)])) < 180)
   for budget in [340, 700, 1500] {
-    chart = decode(encode(survey, channel, [sized(280, 3)], budget).file)
+    chart = decode(encode(survey, channel, fleet([(280, 3)]), budget).file)
     expect controlling_width(chart, channel, 280) >= 3
   }
 }

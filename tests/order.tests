@@ -5,24 +5,13 @@ import random
 import soundings { Boat, Channel, Depth, Grid, controlling_depth, decode, encode }
 import /demo/river
 import /src/samples { River, Sample, Shelf, SmallBeam }
-import ./beams { between, fleet }
+import ./beds { along_the_last_row, barges, fleet, gapped_reach, long_shelf, short_shelf }
 import ./fleets { expect_no_boat_lost_again }
 import ./plain_decoder { decode_before_beams, plain_decode }
 
-// An even slope, with a deep gully from `first_deep_row` on.
-fn shelf(length: Int, first_deep_row: Int) -> Grid {
-  Grid.filled_by(
-    length,
-    64,
-    (_, y) => Depth.of(if y >= first_deep_row { 800 } else { 100 + 4 * y }),
-  )
-}
-
-fn along_the_last_row(survey: Grid) -> Channel { between(0, 63, survey.width - 1, 63) }
-
 test "a deep boat doesn't shut a shallow one out of the shelf" {
   set_time_limit(120s)
-  survey = shelf(16_000, 62)
+  survey = long_shelf()
   channel = along_the_last_row(survey)
   boats = fleet([(each(300, 340), 1), (750, 1)])
   for (budget, kept) in [(14, 1), (1447, 1), (5948, 2)] {
@@ -51,8 +40,6 @@ fn expect_kept(
   }
 }
 
-const barges = [(120, 9), (130, 9), (140, 9), (285, 9)]
-
 test "a wide boat on the demo's river doesn't wait for a much deeper one" {
   counts = [(28, 1), (57, 2), (88, 3), (147, 4)]
   expect_kept(
@@ -74,16 +61,8 @@ test "the order on the demo's river leaves out repeats, and boats that can't get
 }
 
 test "a deep wide boat doesn't shut a shallow one out of the short shelf" {
-  survey = shelf(1024, 61)
+  survey = short_shelf()
   expect_kept(survey, along_the_last_row(survey), fleet([(300, 3), (750, 3)]), [(13, 1), (710, 2)])
-}
-
-fn gapped_reach() -> Grid {
-  Grid.filled_by(1024, 64, (x, y) => if y == 30 and x % 16 == 0 {
-    none
-  } else {
-    Depth.of(100 + 4 * y)
-  })
 }
 
 test "a wide boat doesn't shut a narrow one out of the gapped reach" {
@@ -92,7 +71,7 @@ test "a wide boat doesn't shut a narrow one out of the gapped reach" {
 }
 
 test "on the short shelf, the narrower boat comes first, and the other pays only for itself" {
-  survey = shelf(1024, 61)
+  survey = short_shelf()
   channel = along_the_last_row(survey)
   expect_kept(survey, channel, fleet([(300, 1), (750, 3)]), [(13, 1), (710, 2)])
   expect_kept(survey, channel, fleet([(750, 1), (300, 3)]), [(390, 1), (403, 2)], is_exact: false)

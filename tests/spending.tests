@@ -4,6 +4,7 @@ import soundings { Boat, Channel, Depth, Grid }
 import /src/pyramid { Pyramid }
 import /src/route { find_route }
 import /src/samples { River, Sample, Shelf, can_pass }
+import ./beds { one_cell_fleet }
 import ./plain_decoder { plain_decode }
 
 type Spare = Int where 0 <= it <= 12
@@ -13,7 +14,7 @@ type Percent = Int where 0 <= it <= 100
 // fairway has to be along a boat's route. Unless the file lets some boat through, it has only the
 // steps for the deepest.
 fn expect_nothing_cosmetic(survey: Grid, channel: Channel, drafts: [Int], budget: Int) {
-  boats = drafts.map(draft => Boat { name: "draws {draft}", draft })
+  boats = one_cell_fleet(drafts)
   encoded = soundings.encode(survey, channel, boats, budget)
   if encoded.lost == [] { return }
 
@@ -97,7 +98,7 @@ test "what's left after a shallower boat's fairway goes to the lost boat's route
   })
 
   channel = Channel { from: soundings.Cell { x: 0, y: 0 }, to: soundings.Cell { x: 0, y: 14 } }
-  boats = [Boat { name: "Wren", draft: 200 }, Boat { name: "Ox", draft: 900 }]
+  boats = one_cell_fleet([200, 900])
   encoded = soundings.encode(survey, channel, boats, 40)
   contents = plain_decode(encoded.file)
   expect encoded.lost == boats[1..] and contents.fairway_depths == [200]
@@ -120,7 +121,7 @@ test "nothing is spent on dry land while any water is hidden" (
   survey = Grid.filled_by(bed.width, bed.height, (x, y) => Depth.of((try bed.at(x, y)) - fall))
 
   channel = sample.channel()
-  boats = [Boat { name: "deepest", draft: max(soundings.controlling_depth(survey, channel), 1) }]
+  boats = one_cell_fleet([max(soundings.controlling_depth(survey, channel), 1)])
   exact = soundings.encode(survey, channel, boats, 1 << 30).file
   contents =
     plain_decode(soundings.encode(survey, channel, boats, max(exact.size * spent / 100, 8)).file)

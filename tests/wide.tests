@@ -4,6 +4,7 @@
 import random
 import soundings { Boat, Side }
 import /src/samples { Bed, any_channel, can_pass, is_within }
+import ./beds { one_cell_fleet }
 import ./plain_decoder { plain_decode }
 
 type WideSide = Int where 25 <= it <= 100
@@ -14,7 +15,7 @@ fn expect_good_files(bed: Bed, width: Side, height: Side, seed: u32) {
   channel = any_channel(width, height, seed)
   deepest = soundings.controlling_depth(survey, channel)
   drafts = [deepest + 1, deepest, deepest / 2, 1].filter(draft => draft > 0)
-  boats = drafts.map(draft => Boat { name: "draws {draft}", draft })
+  boats = one_cell_fleet(drafts)
   passing = boats.filter(boat => can_pass(survey, channel, boat.draft))
   expect passing == boats.filter(boat => boat.draft <= deepest)
 
@@ -52,7 +53,7 @@ test "the decoder agrees with a plain one on a wide chart" {
   (width, height) = each((129, 65), (3, 1025), (2049, 2))
   survey = each(Bed.all).survey(width, height, 1)
   channel = any_channel(width, height, 1)
-  boat = Boat { name: "deepest", draft: max(soundings.controlling_depth(survey, channel), 1) }
-  bytes = soundings.encode(survey, channel, [boat], each(30, 1000)).file
+  boats = one_cell_fleet([max(soundings.controlling_depth(survey, channel), 1)])
+  bytes = soundings.encode(survey, channel, boats, each(30, 1000)).file
   expect soundings.decode(bytes) == plain_decode(bytes).chart
 }
