@@ -10,19 +10,7 @@ import /src/samples { River, Sample, Shelf, can_pass, is_within }
 import /src/track { find_track }
 import ./beds { along_the_canals, canals, fleet }
 import ./plain_decoder { decode_before_beams, plain_decode }
-
-// Returns up to six boats that the survey lets through, some of them only just.
-fn passing_fleet(survey: Grid, channel: Channel, seed: u32) -> List<Boat> {
-  var rng = random.stream(seed, 2), sizes = List<(Int, Int)>()
-  widest = controlling_width(survey, channel, 1)
-  for _ in 0..if widest == 0 { 0 } else { rng.between(2, 6) } {
-    beam = rng.between(1, min(widest, 7))
-    deepest = controlling_depth(survey, channel, beam)
-    sizes.push((if rng.chance(0.3) { deepest } else { rng.between(1, deepest) }, beam))
-  }
-
-  fleet(sizes)
-}
+import ./traffic { Reach, Traffic, need_of }
 
 // Tries each budget until a little after every boat is kept.
 pub fn expect_no_boat_lost_again(survey: Grid, channel: Channel, boats: [Boat]) {
@@ -39,16 +27,14 @@ pub fn expect_no_boat_lost_again(survey: Grid, channel: Channel, boats: [Boat]) 
 
 test "on a river, a larger budget never loses a boat of any beam" (river: River) {
   set_time_limit(120s)
-  survey = river.survey()
-  channel = river.channel()
-  expect_no_boat_lost_again(survey, channel, passing_fleet(survey, channel, river.seed))
+  Traffic { survey, channel, boats } = Reach.river(river).traffic()
+  expect_no_boat_lost_again(survey, channel, boats)
 }
 
 test "on any bed, a larger budget never loses a boat of any beam" (sample: Sample) {
   set_time_limit(120s)
-  survey = sample.survey()
-  channel = sample.channel()
-  expect_no_boat_lost_again(survey, channel, passing_fleet(survey, channel, sample.seed))
+  Traffic { survey, channel, boats } = Reach.any_bed(sample).traffic()
+  expect_no_boat_lost_again(survey, channel, boats)
 }
 
 test "a wide boat that gets through on a narrow one's fairway isn't lost to a deeper fairway" {
@@ -64,9 +50,7 @@ test "order, repeats and boats that can't get through make no difference" (
   river: River,
   budget: u8,
 ) {
-  survey = river.survey()
-  channel = river.channel()
-  boats = passing_fleet(survey, channel, river.seed)
+  Traffic { survey, channel, boats } = Reach.river(river).traffic()
   stopped = fleet(boats.map(boat => (controlling_depth(survey, channel, boat.beam) + 1, boat.beam)))
   var mixed = boats + stopped + boats, rng = random.new(river.seed)
   rng.shuffle(edit mixed)
@@ -75,9 +59,8 @@ test "order, repeats and boats that can't get through make no difference" (
 }
 
 test "with room to spare, a fleet's chart is the survey" (sample: Sample) {
-  survey = sample.survey()
-  boats = passing_fleet(survey, sample.channel(), sample.seed)
-  expect decode(encode(survey, sample.channel(), boats, 1 << 30).file) == survey
+  Traffic { survey, channel, boats } = Reach.any_bed(sample).traffic()
+  expect decode(encode(survey, channel, boats, 1 << 30).file) == survey
 }
 
 fn expect_nothing_cosmetic(survey: Grid, channel: Channel, boats: [Boat], spare: u8) {
@@ -115,26 +98,25 @@ test "while a boat is lost on a river, each step and square is for a boat's stri
   river: River,
   spare: u8,
 ) {
-  boats = passing_fleet(river.survey(), river.channel(), river.seed)
-  expect_nothing_cosmetic(river.survey(), river.channel(), boats, spare)
+  Traffic { survey, channel, boats } = Reach.river(river).traffic()
+  expect_nothing_cosmetic(survey, channel, boats, spare)
 }
 
 test "while a boat is lost on a shelf, each step and square is for a boat's strip" (
   shelf: Shelf,
   spare: u8,
 ) {
-  boats = passing_fleet(shelf.survey(), shelf.channel(), shelf.seed)
-  expect_nothing_cosmetic(shelf.survey(), shelf.channel(), boats, spare)
+  Traffic { survey, channel, boats } = Reach.shelf(shelf).traffic()
+  expect_nothing_cosmetic(survey, channel, boats, spare)
 }
 
 test "a decoder from before beams reads a fleet's file rightly, or refuses it" (
   river: River,
   spare: u8,
 ) {
-  survey = river.survey()
-  boats = passing_fleet(survey, river.channel(), river.seed)
+  Traffic { survey, channel, boats } = Reach.river(river).traffic()
   for budget in 8 + spare % 16..200 by 16 {
-    bytes = encode(survey, river.channel(), boats, budget).file
+    bytes = encode(survey, channel, boats, budget).file
     if decode_before_beams(bytes) is some(chart) {
       expect chart == decode(bytes)
     } else {
@@ -164,31 +146,17 @@ test "the narrowest boat is served first, then the shallowest of a beam, and the
 
 test "a decoder from before beams refuses a file with a fairway for each canal" {
   boats = fleet([(400, 1), (300, 3), (200, 5)])
-  bytes =
-    encode(canals(), along_the_canals, boats, budget_for(canals(), along_the_canals, boats)).file
+  bytes = encode(canals(), along_the_canals, boats, need_of(canals(), along_the_canals, boats)).file
   expect plain_decode(bytes).fairway_depths.size == 3
   expect decode_before_beams(bytes) is none
-}
-
-// Returns the smallest budget that loses nobody.
-fn budget_for(survey: Grid, channel: Channel, boats: [Boat]) -> Int {
-  var too_small = 10, enough = 1 << 12
-  while too_small + 1 < enough {
-    budget = (too_small + enough) / 2
-    encoded = encode(survey, channel, boats, budget)
-    expect encoded.too_deep == [] and encoded.too_wide == []
-    if encoded.lost == [] { enough = budget } else { too_small = budget }
-  }
-
-  enough
 }
 
 test "boats cost no more together than apart, and one that can follow another costs nothing" {
   survey = canals()
   boats = fleet([(400, 1), (300, 3), (200, 5)])
-  together = budget_for(survey, along_the_canals, boats)
-  expect together < boats.sum(boat => budget_for(survey, along_the_canals, [boat]))
-  expect together == budget_for(survey, along_the_canals, boats[..] + fleet([(250, 2), (100, 5)]))
+  together = need_of(survey, along_the_canals, boats)
+  expect together < boats.sum(boat => need_of(survey, along_the_canals, [boat]))
+  expect together == need_of(survey, along_the_canals, boats[..] + fleet([(250, 2), (100, 5)]))
 }
 
 test "on a reach with gaps, a wide boat costs about what a narrow one does" {
@@ -198,7 +166,7 @@ test "on a reach with gaps, a wide boat costs about what a narrow one does" {
   })
 
   channel = Channel { from: Cell { x: 0, y: 60 }, to: Cell { x: 999, y: 60 } }
-  expect [1, 3, 5].all(beam => budget_for(survey, channel, fleet([(280, beam)])) < 180)
+  expect [1, 3, 5].all(beam => need_of(survey, channel, fleet([(280, beam)])) < 180)
   for budget in [340, 700, 1500] {
     chart = decode(encode(survey, channel, fleet([(280, 3)]), budget).file)
     expect controlling_width(chart, channel, 280) >= 3

@@ -1,13 +1,13 @@
 // Who is kept when the budget can't keep every boat.
 
 import crc
-import random
 import soundings { Boat, Channel, Depth, Grid, controlling_depth, decode, encode }
 import /demo/river
 import /src/samples { River, Sample, Shelf, SmallBeam }
 import ./beds { along_the_last_row, barges, fleet, gapped_reach, long_shelf, short_shelf }
 import ./fleets { expect_no_boat_lost_again }
 import ./plain_decoder { decode_before_beams, plain_decode }
+import ./traffic { Reach, Traffic, need_of }
 
 test "a deep boat doesn't shut a shallow one out of the shelf" {
   set_time_limit(120s)
@@ -82,51 +82,8 @@ test "a boat whose slopes have to go under another's may need more, but no more 
   survey = Grid.filled_by(1024, 64, (_, y) => Depth.of(100 + 4 * y + 20 * max(y - 40, 0)))
   channel = along_the_last_row(survey)
   boats = fleet([(800, 1), (200, 33)])
-  expect boats.map(boat => own_need(survey, channel, boat)) == [188, 13]
+  expect boats.map(boat => need_of(survey, channel, [boat])) == [188, 13]
   expect_kept(survey, channel, boats, [(188, 1), (380, 1), (381, 2)])
-}
-
-type Reach = shelf(Shelf) | river(River) | any_bed(Sample)
-
-// A survey, and some boats that it lets through, in the order that they're served.
-data Traffic { survey: Grid, channel: Channel, boats: List<Boat> }
-
-// Draws up to a dozen boats, whose beams are among those given.
-fn Reach.traffic(self, beams: [Int]) -> Traffic {
-  (survey, channel, seed) = match self {
-    :shelf(bed) => (bed.survey(), bed.channel(), bed.seed)
-    :river(bed) => (bed.survey(), bed.channel(), bed.seed)
-    :any_bed(bed) => (bed.survey(), bed.channel(), bed.seed)
-  }
-
-  var rng = random.stream(seed, 3), sizes = List<(Int, Int)>()
-  for _ in 0..[2, 3, 5, 12][rng.below(4)] {
-    beam = beams[rng.below(beams.size)]
-    deepest = controlling_depth(survey, channel, beam)
-    if deepest == 0 { continue }
-    sizes.push_unique((if rng.chance(0.3) { deepest } else { rng.between(1, deepest) }, beam))
-  }
-
-  Traffic { survey, channel, boats: fleet(sizes.sorted_by(((draft, beam)) => (beam, draft))) }
-}
-
-// Returns the smallest budget that keeps a boat when it's listed alone.
-fn own_need(survey: Grid, channel: Channel, boat: Boat) -> Int {
-  var too_small = 7, enough = 16
-  while encode(survey, channel, [boat], enough).lost != [] {
-    (too_small, enough) = (enough, 2 * enough)
-  }
-
-  while too_small + 1 < enough {
-    budget = (too_small + enough) / 2
-    if encode(survey, channel, [boat], budget).lost == [] {
-      enough = budget
-    } else {
-      too_small = budget
-    }
-  }
-
-  enough
 }
 
 // A boat is kept if the budget covers its own need and those of all the boats ahead of it.
@@ -136,7 +93,7 @@ fn Traffic.expect_needs_met(self) {
   has_several_beams = @boats.any(boat => boat.beam != @boats[0].beam)
   var budget = 0, is_sloped = false
   for boat in @boats {
-    need = own_need(@survey, @channel, boat)
+    need = need_of(@survey, @channel, [boat])
     alone = encode(@survey, @channel, [boat], need)
     if has_several_beams and is_sloped and has_slopes(alone.file) { return }
 
