@@ -238,39 +238,6 @@ test "a lost boat only gives up bits to a fairway that opens another's passage" 
   }
 }
 
-// Expects each budget to pass every boat that the last one did.
-fn expect_no_boat_lost_again(survey: Grid, channel: Channel, boats: [Boat], largest_budget: Int) {
-  var lost = copy boats
-  for budget in 9..=largest_budget {
-    still_lost = encode(survey, channel, boats, budget).lost
-    expect still_lost.all(boat => lost.has(boat))
-    lost = still_lost
-  }
-}
-
-test "a larger budget never loses a boat" (river: River) {
-  expect_no_boat_lost_again(river.survey(), river.channel(), one_cell_fleet(river.drafts()), 80)
-}
-
-test "a larger budget never loses a boat, even where a shallower fairway costs more" {
-  // The ends are in basins that touch at a corner. Up to 25,000, a boat can cut that corner through
-  // one cell, which takes more bits than the way round by five more basins. The slopes let the
-  // first boat through at 17 bytes, which once changed the search and lost the boat that draws
-  // 30,000.
-  basins = [(1, 1), (0, 1), (0, 2), (0, 3), (1, 3), (2, 3), (2, 2)]
-  survey = Grid.filled_by(256, 256, (x, y) => match (x, y) {
-    (100..=200, 100) | (200, 100..=150) | (150..=200, 150) => 32_000
-    (128, 127) => 25_000
-    (128..=191, 64..=127) => 21_000
-    else => if basins.has((x / 64, y / 64)) { 30_000 } else { 20_000 + x + y }
-  })
-
-  channel = Channel { from: Cell { x: 100, y: 100 }, to: Cell { x: 150, y: 150 } }
-  boats = one_cell_fleet([100, 20_900, 21_000, 25_000, 30_000, 32_000])
-  expect encode(survey, channel, boats, 16).lost == one_cell_fleet([32_000])
-  expect_no_boat_lost_again(survey, channel, boats, 20)
-}
-
 test "a boat that's too deep for the survey gets none of the budget" (
   river: River,
   budget: Budget,

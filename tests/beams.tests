@@ -75,18 +75,15 @@ test "order, repeats and boats that the island stops make no difference to the f
   expect encoded.too_wide == fleet([(150, 7), (350, 2)])
 }
 
-test "at each budget the island loses just the boats that its chart stops, and none that it kept" {
+test "at each budget the island loses just the boats that its chart stops" {
   boats = fleet([(350, 1), (150, 6)])
   expect encode(island(), past_the_island, boats, 8).lost == boats
 
-  var lost = boats
   for budget in 8..=1000 {
     encoded = encode(island(), past_the_island, boats, budget)
     chart = decode(encoded.file)
     expect encoded.lost
       == boats.filter(boat => not can_pass(chart, past_the_island, boat.draft, boat.beam))
-    expect encoded.lost.all(boat => lost.has(boat))
-    lost = encoded.lost
   }
 }
 

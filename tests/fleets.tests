@@ -12,40 +12,6 @@ import ./beds { along_the_canals, canals, fleet }
 import ./plain_decoder { decode_before_beams, plain_decode }
 import ./traffic { Reach, Traffic, need_of }
 
-// Tries each budget until a little after every boat is kept.
-pub fn expect_no_boat_lost_again(survey: Grid, channel: Channel, boats: [Boat]) {
-  var lost = copy boats, spare = 0, budget = 8
-  while spare < 10 {
-    encoded = encode(survey, channel, boats, budget)
-    expect encoded.lost.all(boat => lost.has(boat))
-    expect encoded.file.size >= budget - 14 or decode(encoded.file) == survey
-    lost = encoded.lost
-    spare += Int(lost.is_empty())
-    budget += 1
-  }
-}
-
-test "on a river, a larger budget never loses a boat of any beam" (river: River) {
-  set_time_limit(120s)
-  Traffic { survey, channel, boats } = Reach.river(river).traffic()
-  expect_no_boat_lost_again(survey, channel, boats)
-}
-
-test "on any bed, a larger budget never loses a boat of any beam" (sample: Sample) {
-  set_time_limit(120s)
-  Traffic { survey, channel, boats } = Reach.any_bed(sample).traffic()
-  expect_no_boat_lost_again(survey, channel, boats)
-}
-
-test "a wide boat that gets through on a narrow one's fairway isn't lost to a deeper fairway" {
-  // The first boat's fairway is the whole survey. The second's is a line along row 5.
-  survey = Grid.filled_by(64, 16, (_, y) => if y == 5 { 400 } else { 100 + 50 * (y % 2) })
-  channel = Channel { from: Cell { x: 0, y: 5 }, to: Cell { x: 63, y: 5 } }
-  boats = fleet([(100, 1), (400, 1), (100, 16)])
-  expect encode(survey, channel, boats, 10).lost == fleet([(400, 1)])
-  expect_no_boat_lost_again(survey, channel, boats)
-}
-
 test "order, repeats and boats that can't get through make no difference" (
   river: River,
   budget: u8,

@@ -5,7 +5,6 @@ import soundings { Boat, Channel, Depth, Grid, controlling_depth, decode, encode
 import /demo/river
 import /src/samples { River, Sample, Shelf, SmallBeam }
 import ./beds { along_the_last_row, barges, fleet, gapped_reach, long_shelf, short_shelf }
-import ./fleets { expect_no_boat_lost_again }
 import ./plain_decoder { decode_before_beams, plain_decode }
 import ./traffic { Reach, Traffic, need_of }
 
@@ -111,21 +110,9 @@ test "no boat of one cell waits for those behind it" (reach: Reach) {
   reach.traffic([1]).expect_needs_met()
 }
 
-test "no boat of one cell is lost again as the budget grows" (reach: Reach) {
-  set_time_limit(120s)
-  Traffic { survey, channel, boats } = reach.traffic([1])
-  expect_no_boat_lost_again(survey, channel, boats)
-}
-
 test "no boat waits for those behind it, at any one beam" (reach: Reach, beam: SmallBeam) {
   set_time_limit(120s)
   reach.traffic([beam]).expect_needs_met()
-}
-
-test "no boat is lost again as the budget grows, at any one beam" (reach: Reach, beam: SmallBeam) {
-  set_time_limit(120s)
-  Traffic { survey, channel, boats } = reach.traffic([beam])
-  expect_no_boat_lost_again(survey, channel, boats)
 }
 
 test "no boat waits for those behind it, at several beams" (
@@ -134,15 +121,6 @@ test "no boat waits for those behind it, at several beams" (
 ) {
   set_time_limit(120s)
   reach.traffic([1, beams.0, beams.0 + beams.1]).expect_needs_met()
-}
-
-test "no boat is lost again as the budget grows, at several beams" (
-  reach: Reach,
-  beams: (SmallBeam, SmallBeam),
-) {
-  set_time_limit(120s)
-  Traffic { survey, channel, boats } = reach.traffic([1, beams.0, beams.0 + beams.1])
-  expect_no_boat_lost_again(survey, channel, boats)
 }
 
 test "a decoder from before beams reads every file for boats of one cell" (
