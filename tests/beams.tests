@@ -1,9 +1,7 @@
 // Boats that are wider than one cell, on surveys whose answers were worked out by hand.
 
 import codec
-import soundings {
-  Boat, Cell, Channel, Depth, Grid, controlling_depth, controlling_width, decode, encode,
-}
+import soundings { Boat, Depth, Grid, controlling_depth, controlling_width, decode, encode }
 import /src/samples { can_pass }
 import ./beds { along_the_trench, between, fleet, island, past_the_island, trench }
 

@@ -1,6 +1,6 @@
 // Coarser grids, worked out by hand and by a plain model.
 
-import soundings { Cell, Channel, Depth, Grid, coarsen, controlling_depth, decode, encode }
+import soundings { Channel, Depth, Grid, coarsen, controlling_depth, decode, encode }
 import /src/samples { Sample, can_pass, drawn }
 import ./beds { between, fleet, trench }
 

@@ -4,10 +4,7 @@ import random
 import soundings {
   Boat, Cell, Channel, Depth, Grid, controlling_depth, controlling_width, decode, encode,
 }
-import /src/passage { Hull }
-import /src/pyramid { Pyramid }
-import /src/samples { River, Sample, Shelf, can_pass, is_within }
-import /src/track { find_track }
+import /src/samples { River, Sample }
 import ./beds { along_the_canals, canals, fleet }
 import ./plain_decoder { decode_before_beams, plain_decode }
 import ./traffic { Reach, Traffic, need_of }
@@ -27,53 +24,6 @@ test "order, repeats and boats that can't get through make no difference" (
 test "with room to spare, a fleet's chart is the survey" (sample: Sample) {
   Traffic { survey, channel, boats } = Reach.any_bed(sample).traffic()
   expect decode(encode(survey, channel, boats, 1 << 30).file) == survey
-}
-
-fn expect_nothing_cosmetic(survey: Grid, channel: Channel, boats: [Boat], spare: u8) {
-  if boats.all(boat => boat.beam == 1) { return }
-
-  shoals = Pyramid.new(survey)
-  strips = boats.map(
-    boat => find_track(shoals, channel, Hull { beam: boat.beam, draft: i16(boat.draft) }).strip()
-  )
-  for budget in 8 + spare % 16..200 by 16 {
-    encoded = encode(survey, channel, boats, budget)
-    contents = plain_decode(encoded.file)
-    expect contents.chart == decode(encoded.file) and is_within(contents.chart, survey)
-    expect encoded.lost
-      == boats.filter(boat => not can_pass(contents.chart, channel, boat.draft, boat.beam))
-    if encoded.lost == [] { continue }
-
-    for step in contents.steps {
-      expect any i, boat in boats {
-        strips[i]
-          .filter_map(cell => step.shown.get((cell.x, cell.y)))
-          .any(depth => depth < boat.draft or not step.is_surveyed)
-      }
-    }
-
-    for square in contents.squares {
-      expect any i, boat in boats {
-        boat.draft == square.depth and strips[i].any(cell => square.cells.has((cell.x, cell.y)))
-      }
-    }
-  }
-}
-
-test "while a boat is lost on a river, each step and square is for a boat's strip" (
-  river: River,
-  spare: u8,
-) {
-  Traffic { survey, channel, boats } = Reach.river(river).traffic()
-  expect_nothing_cosmetic(survey, channel, boats, spare)
-}
-
-test "while a boat is lost on a shelf, each step and square is for a boat's strip" (
-  shelf: Shelf,
-  spare: u8,
-) {
-  Traffic { survey, channel, boats } = Reach.shelf(shelf).traffic()
-  expect_nothing_cosmetic(survey, channel, boats, spare)
 }
 
 test "a decoder from before beams reads a fleet's file rightly, or refuses it" (

@@ -3,7 +3,7 @@
 import crc
 import soundings { Boat, Channel, Depth, Grid, controlling_depth, decode, encode }
 import /demo/river
-import /src/samples { River, Sample, Shelf, SmallBeam }
+import /src/samples { River, Shelf, SmallBeam }
 import ./beds { along_the_last_row, barges, fleet, gapped_reach, long_shelf, short_shelf }
 import ./plain_decoder { decode_before_beams, plain_decode }
 import ./traffic { Reach, Traffic, need_of }

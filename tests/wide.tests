@@ -2,7 +2,7 @@
 // if it never returned one. These show that it does, on larger grids than a Sample's.
 
 import random
-import soundings { Boat, Side }
+import soundings { Side }
 import /src/samples { Bed, any_channel, can_pass, is_within }
 import ./beds { one_cell_fleet }
 import ./plain_decoder { plain_decode }
