@@ -2,24 +2,29 @@
 // finds in the files that `encode` returns.
 
 import soundings { Boat, Cell, Channel, Grid, controlling_depth, decode, encode }
+import /demo/river as demo_river
+import /src/compress { smallest_size }
+import /src/file
 import /src/passage { Hull }
+import /src/patch { Patch }
 import /src/pyramid { Pyramid }
-import /src/samples { River, Sample, Shelf, can_pass, is_within }
-import /src/track { find_track }
-import ./beds { one_cell_fleet }
+import /src/refine { Tree }
+import /src/samples { River, Sample, Shelf, SmallBeam, can_pass, is_within }
+import /src/track { Track, find_track }
+import ./beds { along_the_last_row, barges, fleet, one_cell_fleet, short_shelf }
 import ./plain_decoder { Square, Step, plain_decode }
-import ./traffic { Reach, Traffic }
+import ./traffic { Reach, Traffic, need_of }
 
 type Spare = Int where 0 <= it <= 12
 
 // The cells that a boat passes over on its track.
-data Strip { boat: Boat, cells: List<(Int, Int)> }
+data Strip { boat: Boat, track: Track, cells: List<(Int, Int)> }
 
 fn strips_of(survey: Grid, channel: Channel, boats: [Boat]) -> List<Strip> {
   pyramid = Pyramid.new(survey)
   boats.map(boat => {
     track = find_track(pyramid, channel, Hull { beam: boat.beam, draft: i16(boat.draft) })
-    Strip { boat, cells: track.strip().map(cell => (cell.x, cell.y)) }
+    Strip { boat, track, cells: track.strip().map(cell => (cell.x, cell.y)) }
   })
 }
 
@@ -35,6 +40,14 @@ fn Strip.runs_over(self, square: Square) -> Bool {
   square.depth == @boat.draft and @cells.any(cell => square.cells.has(cell))
 }
 
+// Returns the steps that the encoder takes in `bits`, if it does nothing but open the strip.
+fn Strip.steps_alone(self, survey: Grid, bits: Int) -> List<Step> {
+  pyramid = Pyramid.new(survey)
+  var tree = Tree.new(pyramid)
+  _ = tree.show_track(pyramid, @track, bits)
+  plain_decode(file.write(Patch.whole(survey), tree.nodes)).steps
+}
+
 // The boats have to be ones that the survey lets through.
 fn expect_nothing_cosmetic(survey: Grid, channel: Channel, boats: [Boat], budget: Int) {
   encoded = encode(survey, channel, boats, budget)
@@ -47,17 +60,21 @@ fn expect_nothing_cosmetic(survey: Grid, channel: Channel, boats: [Boat], budget
   strips = strips_of(survey, channel, boats)
   expect contents.steps.all(step => strips.any(strip => strip.calls_for(step)))
   expect contents.squares.all(square => strips.any(strip => strip.runs_over(square)))
-  if boats.any(boat => boat.beam > 1) { return }
+  if boats.any(boat => boat.beam != boats[0].beam) { return }
 
-  // Boats of one cell get one fairway at most, and the slopes of one strip. Unless the file lets
-  // some boat through, it has no fairway, and its slopes are for the deepest.
-  keeps_some = encoded.lost != boats
-  deepest = boats.map(boat => boat.draft).max()
-  expect contents.fairway_depths.size <= 1 and (keeps_some or contents.squares.is_empty())
-  expect strips.any(strip => {
-    (keeps_some or strip.boat.draft == deepest)
-      and contents.steps.all(step => strip.calls_for(step))
-  })
+  // Boats of one beam get one fairway at most, and the slopes of one strip.
+  sloped = strips.filter(strip => contents.steps.all(step => strip.calls_for(step)))
+  expect contents.fairway_depths.size <= 1 and not sloped.is_empty()
+
+  // A large patch hides part of a strip wherever the strip runs, so cosmetic detail in one can pass
+  // all of the above. But it isn't the same detail as the strip would get.
+  expect sloped.any(strip => strip.steps_alone(survey, contents.slope_bits) == contents.steps)
+
+  // If that beam is 1 and nobody is kept, there's no fairway, and the slopes are for the deepest.
+  if boats[0].beam == 1 and encoded.lost == boats {
+    expect contents.squares.is_empty()
+    expect sloped.any(strip => boats.all(boat => boat.draft <= strip.boat.draft))
+  }
 }
 
 test "on a river, nothing is spent on cosmetic detail while a boat is lost" (
@@ -144,4 +161,28 @@ test "what's left after a shallower boat's fairway goes to the lost boat's route
   expect encoded.lost == boats[1..] and contents.fairway_depths == [200]
   expect contents.steps.size > 10
   expect_nothing_cosmetic(survey, channel, boats, 40)
+}
+
+test "what's left after three barges' turn on the demo's river isn't cosmetic" {
+  set_time_limit(120s)
+  survey = demo_river.survey(1024, 256)
+  expect_nothing_cosmetic(survey, demo_river.channel(1024, 256), fleet(barges), 88)
+}
+
+test "what's left after two boats' turn on the short shelf isn't cosmetic" {
+  survey = short_shelf()
+  boats = one_cell_fleet([300, 340, 750])
+  expect_nothing_cosmetic(survey, along_the_last_row(survey), boats, each(100, 200))
+}
+
+// This is the budget that leaves the most over.
+test "nothing is cosmetic one byte short of keeping the whole fleet" (
+  reach: Reach,
+  beams: (SmallBeam, SmallBeam),
+) {
+  set_time_limit(120s)
+  choices: List<List<Int>> = [[1], [beams.0], [1, beams.0, beams.0 + beams.1]]
+  Traffic { survey, channel, boats } = reach.traffic(each(choices))
+  budget = need_of(survey, channel, boats) - 1
+  if budget >= smallest_size(survey) { expect_nothing_cosmetic(survey, channel, boats, budget) }
 }

@@ -30,6 +30,8 @@ pub data Square { depth: Int, cells: List<(Int, Int)> }
 pub data Contents {
   chart: Grid,
   steps: List<Step>,
+  // How many bits the sloping patches take.
+  slope_bits: Int,
   fairway_depths: List<Int>,
   squares: List<Square>,
 }
@@ -39,6 +41,7 @@ type Decoder {
   position: Int = 8,
   depths: Map<(Int, Int), Int> = Map(),
   steps: List<Step> = [],
+  slope_bits: Int = 0,
   squares: List<Square> = [],
 }
 
@@ -56,6 +59,7 @@ pub fn plain_decode(bytes: List<u8>) -> Contents {
   Contents {
     chart: decoder.chart(whole),
     steps: decoder.steps,
+    slope_bits: decoder.slope_bits,
     fairway_depths,
     squares: decoder.squares,
   }
@@ -83,7 +87,9 @@ fn Decoder.slopes(edit self) -> Area {
   width = @unsigned(6) + 1
   height = @unsigned(6) + 1
   whole = Area { x: 0, y: 0, width, height }
+  start = @position
   @sloping(whole, Surface {}, false)
+  @slope_bits = @position - start
   whole
 }
 
