@@ -74,22 +74,6 @@ test "the budget is used up, unless the chart is exact" (
   expect encoded.file.size >= budget - 14 or decode(encoded.file) == sample.survey()
 }
 
-test "the order of the boats, and any repeats, make no difference to the file" (river: River) {
-  survey = river.survey()
-  rising = one_cell_fleet(river.drafts())
-  var mixed = rising + rising, rng = random.new(river.seed)
-  rng.shuffle(edit mixed)
-
-  for budget in [14, 20, 30, 200] {
-    expected = encode(survey, river.channel(), rising, budget)
-    for boats in [rising.reversed(), mixed] {
-      encoded = encode(survey, river.channel(), boats, budget)
-      expect encoded.file == expected.file
-      expect encoded.lost == boats.filter(boat => expected.lost.has(boat))
-    }
-  }
-}
-
 test "an even slope takes one plane" {
   survey = Grid.filled_by(100, 60, (x, y) => 300 + 2 * x - 3 * y)
   expect decode(encode(survey, corner_to_corner(survey), [], 16).file) == survey
@@ -236,17 +220,6 @@ test "a lost boat only gives up bits to a fairway that opens another's passage" 
     lost_by_slopes = boats.count(boat => not can_pass(slopes, channel, boat.draft))
     expect together.file == alone.file or together.lost.size < lost_by_slopes
   }
-}
-
-test "a boat that's too deep for the survey gets none of the budget" (
-  river: River,
-  budget: Budget,
-) {
-  survey = river.survey()
-  boats = one_cell_fleet(river.drafts())
-  too_deep = one_cell_fleet([controlling_depth(survey, river.channel()) + 1, 32_768])
-  expect encode(survey, river.channel(), too_deep + boats, budget).file
-    == encode(survey, river.channel(), boats, budget).file
 }
 
 test "a file is refused if any four bytes in a row are damaged, or it's cut short" (

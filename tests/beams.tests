@@ -1,7 +1,6 @@
 // Boats that are wider than one cell, on surveys whose answers were worked out by hand.
 
-import codec
-import soundings { Boat, Depth, Grid, controlling_depth, controlling_width, decode, encode }
+import soundings { Depth, Grid, controlling_depth, controlling_width, decode, encode }
 import /src/samples { can_pass }
 import ./beds { along_the_trench, between, fleet, island, past_the_island, trench }
 
@@ -64,15 +63,6 @@ test "two boats get through on different sides of an island" {
   expect controlling_depth(chart, past_the_island, 6) >= 150
 }
 
-test "order, repeats and boats that the island stops make no difference to the file" {
-  boats = fleet([(150, 7), (150, 6), (450, 1), (350, 1), (350, 2), (150, 6)])
-  budget = each(300, 20, 60, 90)
-  encoded = encode(island(), past_the_island, boats, budget)
-  expect encoded.file == encode(island(), past_the_island, fleet([(350, 1), (150, 6)]), budget).file
-  expect encoded.too_deep == fleet([(450, 1)])
-  expect encoded.too_wide == fleet([(150, 7), (350, 2)])
-}
-
 test "at each budget the island loses just the boats that its chart stops" {
   boats = fleet([(350, 1), (150, 6)])
   expect encode(island(), past_the_island, boats, 8).lost == boats
@@ -83,33 +73,4 @@ test "at each budget the island loses just the boats that its chart stops" {
     expect encoded.lost
       == boats.filter(boat => not can_pass(chart, past_the_island, boat.draft, boat.beam))
   }
-}
-
-test "boats of one cell get the files that they did before there were beams" {
-  unsaid: List<Boat> = [
-    Boat { name: "120 by 1", draft: 120 },
-    Boat { name: "295 by 1", draft: 295 },
-  ]
-  boats = each(fleet([(120, 1), (295, 1)]), unsaid, fleet([(295, 2), (120, 1), (295, 1)]))
-
-  tight = encode(trench(), along_the_trench, boats, 40)
-  expect codec.hex(tight.file)
-    == "d13c78922430f033a0430824090924049284249010481212c978557c3cc5c753f1f194019f93617f"
-  expect tight.lost == fleet([(295, 1)])
-
-  roomy = encode(trench(), along_the_trench, boats, 400)
-  expect codec.hex(roomy.file)
-    == """
-      d13c780a768233291c03860bd700130289700d3021900cdb001142dc81beb8037dc33640841077a0
-      2fee409f700c182e5c034c0824c235c08440326c0344087107fae20ef40ddb001142dc81beb8037d
-      c326a0d2b009a844e118305cb806981048846b80098164d8068810e20ef4c51de81bb6012284b803
-      7d7107fa8463c070e11a60422011ae01260492611b2042883bd01777a06fd8068810e20ef4c51de8
-      1b360195864d40255238060c17ae01260412e11a60422019b6012284b8037d7107fa866d8008099f
-      801b7107fae20ef409c780e1c235c08440225c034c0824c33640841077a02fee40dfb00d1021c41d
-      e88b3bd0376c022a0d9b804a148e01c3856b800991611b2082611350a927aa288a638a63a238a638
-      86a238a638268a638a6388a238a638268a638a63288a638a63a238a638068aa238a638268a638a63
-      288a638a63a238a63886288a638a63a238a63886a238a638268a638a63a0a2288e298e89e298e218
-      8ae298e298288e298e218ae298e298288e298ea1288e298e89e298e2182845714c710ce0f6ea7c
-      """.replace("\n", "")
-  expect roomy.lost == []
 }

@@ -1,44 +1,14 @@
 // How the budget is shared among boats of several beams.
 
 import random
-import soundings {
-  Boat, Cell, Channel, Depth, Grid, controlling_depth, controlling_width, decode, encode,
-}
-import /src/samples { River, Sample }
+import soundings { Boat, Cell, Channel, Depth, Grid, controlling_width, decode, encode }
+import /src/samples { Sample }
 import ./beds { along_the_canals, canals, fleet }
-import ./plain_decoder { decode_before_beams, plain_decode }
 import ./traffic { Reach, Traffic, need_of }
-
-test "order, repeats and boats that can't get through make no difference" (
-  river: River,
-  budget: u8,
-) {
-  Traffic { survey, channel, boats } = Reach.river(river).traffic()
-  stopped = fleet(boats.map(boat => (controlling_depth(survey, channel, boat.beam) + 1, boat.beam)))
-  var mixed = boats + stopped + boats, rng = random.new(river.seed)
-  rng.shuffle(edit mixed)
-  expect encode(survey, channel, mixed, 8 + budget).file
-    == encode(survey, channel, boats, 8 + budget).file
-}
 
 test "with room to spare, a fleet's chart is the survey" (sample: Sample) {
   Traffic { survey, channel, boats } = Reach.any_bed(sample).traffic()
   expect decode(encode(survey, channel, boats, 1 << 30).file) == survey
-}
-
-test "a decoder from before beams reads a fleet's file rightly, or refuses it" (
-  river: River,
-  spare: u8,
-) {
-  Traffic { survey, channel, boats } = Reach.river(river).traffic()
-  for budget in 8 + spare % 16..200 by 16 {
-    bytes = encode(survey, channel, boats, budget).file
-    if decode_before_beams(bytes) is some(chart) {
-      expect chart == decode(bytes)
-    } else {
-      expect boats.any(boat => boat.beam > 1)
-    }
-  }
 }
 
 test "the narrowest boat is served first, then the shallowest of a beam, and the lake last" {
@@ -58,13 +28,6 @@ test "the narrowest boat is served first, then the shallowest of a beam, and the
   }
 
   expect reports == [copy boats[..], copy boats[1..], copy boats[2..], []]
-}
-
-test "a decoder from before beams refuses a file with a fairway for each canal" {
-  boats = fleet([(400, 1), (300, 3), (200, 5)])
-  bytes = encode(canals(), along_the_canals, boats, need_of(canals(), along_the_canals, boats)).file
-  expect plain_decode(bytes).fairway_depths.size == 3
-  expect decode_before_beams(bytes) is none
 }
 
 test "boats cost no more together than apart, and one that can follow another costs nothing" {

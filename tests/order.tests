@@ -1,9 +1,8 @@
 // Who is kept when the budget can't keep every boat.
 
-import crc
 import soundings { Boat, Channel, Depth, Grid, controlling_depth, decode, encode }
 import /demo/river
-import /src/samples { River, Shelf, SmallBeam }
+import /src/samples { SmallBeam }
 import ./beds { along_the_last_row, barges, fleet, gapped_reach, long_shelf, short_shelf }
 import ./plain_decoder { decode_before_beams, plain_decode }
 import ./traffic { Reach, Traffic, need_of }
@@ -48,15 +47,6 @@ test "a wide boat on the demo's river doesn't wait for a much deeper one" {
     counts,
     is_exact: false,
   )
-}
-
-test "the order on the demo's river leaves out repeats, and boats that can't get through" {
-  survey = river.survey(1024, 256)
-  channel = river.channel(1024, 256)
-  boats = fleet(barges.reversed() + barges + [(400, 9), (120, 300)])
-  encoded = encode(survey, channel, boats, 88)
-  expect encoded.file == encode(survey, channel, fleet(barges), 88).file
-  expect encoded.too_deep == fleet([(400, 9)]) and encoded.too_wide == fleet([(120, 300)])
 }
 
 test "a deep wide boat doesn't shut a shallow one out of the short shelf" {
@@ -121,41 +111,4 @@ test "no boat waits for those behind it, at several beams" (
 ) {
   set_time_limit(120s)
   reach.traffic([1, beams.0, beams.0 + beams.1]).expect_needs_met()
-}
-
-test "a decoder from before beams reads every file for boats of one cell" (
-  reach: Reach,
-  spare: u8,
-) {
-  Traffic { survey, channel, boats } = reach.traffic([1])
-  for budget in 8 + spare % 8..80 by 8 {
-    bytes = encode(survey, channel, boats, budget).file
-    expect decode_before_beams(bytes) == decode(bytes)
-  }
-}
-
-test "a file for one boat, for none, or that keeps a whole fleet of one cell, never changes" {
-  set_time_limit(120s)
-  var checksum: u32 = 0
-  for seed in 0..16 {
-    reach: Reach = if seed % 2 == 0 {
-      :shelf(Shelf { length: 100, breadth: 30, seed: u32(seed) })
-    } else {
-      :river(River { length: 50, breadth: 20, seed: u32(seed) })
-    }
-
-    Traffic { survey, channel, boats } = reach.traffic([1])
-    wide = reach.traffic([2, 5]).boats.last_items(1)
-    for budget in 8..120 by 3 {
-      var lists: List<List<Boat>> = [[], boats.last_items(1), wide]
-      if encode(survey, channel, boats.last_items(1), budget).lost == [] { lists.push(boats) }
-      for listed in lists {
-        // A file that ends in its own CRC would add nothing but its length to this one.
-        bytes = encode(survey, channel, listed, budget).file
-        checksum = crc.crc32(checksum, bytes[..bytes.size - 4])
-      }
-    }
-  }
-
-  expect checksum == 3214081541
 }

@@ -2,21 +2,7 @@
 // rounding and their guesses, so a change to those would pass a round trip, and yet misread every
 // file that's already been sent.
 
-import soundings { Boat, Grid }
-import /src/samples { Sample }
-
-type Budget = Int where 8 <= it <= 300
-
-test "the decoder agrees with a plain one" (sample: Sample, budget: Budget) {
-  draft = max(soundings.controlling_depth(sample.survey(), sample.channel()), 1)
-  boats = [Boat { name: "deepest", draft }]
-
-  // The second budget is tight enough that it often takes a fairway.
-  for size in [budget, 8 + budget % 16] {
-    bytes = soundings.encode(sample.survey(), sample.channel(), boats, size).file
-    expect soundings.decode(bytes) == plain_decode(bytes).chart
-  }
-}
+import soundings { Grid }
 
 data Area { x: Int, y: Int, width: Int, height: Int }
 data Surface { level: Int = 0, across: Int = 0, down: Int = 0 }

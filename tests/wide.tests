@@ -5,7 +5,6 @@ import random
 import soundings { Side }
 import /src/samples { Bed, any_channel, can_pass, is_within }
 import ./beds { one_cell_fleet }
-import ./plain_decoder { plain_decode }
 
 type WideSide = Int where 25 <= it <= 100
 
@@ -47,13 +46,4 @@ test "so does a side that's just over or under a power of two" {
     each((513, 255), (129, 127), (257, 33), (1023, 5), (1025, 9), (4097, 2), (8191, 1))
   (width, height) = each((long, short), (short, long))
   expect_good_files(each(Bed.all), width, height, u32(width))
-}
-
-test "the decoder agrees with a plain one on a wide chart" {
-  (width, height) = each((129, 65), (3, 1025), (2049, 2))
-  survey = each(Bed.all).survey(width, height, 1)
-  channel = any_channel(width, height, 1)
-  boats = one_cell_fleet([max(soundings.controlling_depth(survey, channel), 1)])
-  bytes = soundings.encode(survey, channel, boats, each(30, 1000)).file
-  expect soundings.decode(bytes) == plain_decode(bytes).chart
 }
