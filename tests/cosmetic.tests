@@ -1,5 +1,5 @@
-// Nothing is spent on cosmetic detail while a boat is lost. That's judged by what the plain decoder
-// finds in the files that `encode` returns.
+// Nothing is spent on cosmetic detail while a boat is lost, and what's left goes to it once none
+// is. That's mostly judged by what the plain decoder finds in the files that `encode` returns.
 
 import soundings { Boat, Cell, Channel, Grid, controlling_depth, decode, encode }
 import /demo/river as demo_river
@@ -11,7 +11,9 @@ import /src/pyramid { Pyramid }
 import /src/refine { Tree }
 import /src/samples { River, Sample, Shelf, SmallBeam, can_pass, is_within }
 import /src/track { Track, find_track }
-import ./beds { along_the_last_row, barges, fleet, one_cell_fleet, short_shelf }
+import ./beds {
+  along_the_cut, along_the_last_row, barges, cut_and_lake, fleet, one_cell_fleet, short_shelf,
+}
 import ./plain_decoder { Square, Step, plain_decode }
 import ./traffic { Reach, Traffic, need_of }
 
@@ -185,4 +187,44 @@ test "nothing is cosmetic one byte short of keeping the whole fleet" (
   Traffic { survey, channel, boats } = reach.traffic(each(choices))
   budget = need_of(survey, channel, boats) - 1
   if budget >= smallest_size(survey) { expect_nothing_cosmetic(survey, channel, boats, budget) }
+}
+
+// Returns the water that a chart shows in the lake, beyond what the cut's banks have.
+fn lake_water(chart: Grid) -> Int {
+  var total = 0
+  for y in 16..32 {
+    for x in 0..32 { total += max((chart.at(x, y) else 0) - 190, 0) }
+  }
+
+  total
+}
+
+test "a little hidden depth in the cut comes before a great deal in the lake" {
+  survey = cut_and_lake()
+  with_boat = decode(encode(survey, along_the_cut, one_cell_fleet([200]), 150).file)
+  without = decode(encode(survey, along_the_cut, [], 150).file)
+  expect can_pass(with_boat, along_the_cut, 200)
+  expect not can_pass(without, along_the_cut, 200)
+  expect lake_water(without) > lake_water(with_boat)
+}
+
+test "while the cut is closed, the lake gets nothing" {
+  survey = cut_and_lake()
+  for budget in 8..40 {
+    encoded = encode(survey, along_the_cut, one_cell_fleet([150, 200]), budget)
+    expect encoded.lost == [] or lake_water(decode(encoded.file)) == 0
+  }
+}
+
+test "what's left after a fairway that serves every boat goes to the lake" {
+  survey = cut_and_lake()
+  var water = 0
+  for budget in [35, 45, 64] {
+    chart = decode(encode(survey, along_the_cut, one_cell_fleet([200, 205]), budget).file)
+
+    // No sounding is 205, so this is the fairway.
+    expect controlling_depth(chart, along_the_cut) == 205
+    expect lake_water(chart) > water
+    water = lake_water(chart)
+  }
 }

@@ -1,9 +1,12 @@
 // Who is kept when the budget can't keep every boat.
 
-import soundings { Boat, Channel, Depth, Grid, controlling_depth, decode, encode }
-import /demo/river
-import /src/samples { SmallBeam }
-import ./beds { along_the_last_row, barges, fleet, gapped_reach, long_shelf, short_shelf }
+import soundings { Boat, Cell, Channel, Depth, Grid, controlling_depth, decode, encode }
+import /demo/river as demo_river
+import /src/samples { River, SmallBeam, can_pass }
+import ./beds {
+  along_the_canals, along_the_cut, along_the_last_row, barges, canals, cut_and_lake, fleet,
+  gapped_reach, long_shelf, one_cell_fleet, short_shelf,
+}
 import ./plain_decoder { decode_before_beams, plain_decode }
 import ./traffic { Reach, Traffic, need_of }
 
@@ -41,8 +44,8 @@ fn expect_kept(
 test "a wide boat on the demo's river doesn't wait for a much deeper one" {
   counts = [(28, 1), (57, 2), (88, 3), (147, 4)]
   expect_kept(
-    river.survey(1024, 256),
-    river.channel(1024, 256),
+    demo_river.survey(1024, 256),
+    demo_river.channel(1024, 256),
     fleet(barges),
     counts,
     is_exact: false,
@@ -73,6 +76,62 @@ test "a boat whose slopes have to go under another's may need more, but no more 
   boats = fleet([(800, 1), (200, 33)])
   expect boats.map(boat => need_of(survey, channel, [boat])) == [188, 13]
   expect_kept(survey, channel, boats, [(188, 1), (380, 1), (381, 2)])
+}
+
+test "the narrowest boat is served first, then the shallowest of a beam, and the lake last" {
+  survey = canals()
+  boats = fleet([(300, 1), (400, 1), (200, 5)])
+  var reports = List<List<Boat>>()
+  for budget in 8..200 {
+    encoded = encode(survey, along_the_canals, boats, budget)
+    reports.push_unique(encoded.lost)
+    chart = decode(encoded.file)
+    is_lake_shown = any y in 33..64 {
+      any x in 0..64 { chart.at(x, y) is not none }
+    }
+
+    expect encoded.lost == [] or not is_lake_shown
+    expect budget < 199 or is_lake_shown
+  }
+
+  expect reports == [copy boats[..], copy boats[1..], copy boats[2..], []]
+}
+
+test "if only some boats can be served, the deepest that fits is" {
+  // The shelf is one big square. Only a trench that winds across it takes more than 200.
+  survey = Grid.filled_by(32, 32, (x, y) => {
+    if y % 2 == 0 or x == (if y % 4 == 1 { 31 } else { 0 }) { 400 } else { 200 }
+  })
+
+  channel = Channel { from: Cell { x: 0, y: 0 }, to: Cell { x: 0, y: 30 } }
+  encoded = encode(survey, channel, one_cell_fleet([400, 100, 201, 200, 401]), 20)
+  expect encoded.lost == one_cell_fleet([400, 201]) and encoded.too_deep == one_cell_fleet([401])
+}
+
+test "a boat that the slopes let through isn't given a fairway" {
+  // At these budgets the slopes show the banks, which are just deep enough for the first boat.
+  survey = cut_and_lake()
+  for budget in 15..29 {
+    encoded = encode(survey, along_the_cut, one_cell_fleet([190, 200]), budget)
+    expect encoded.lost == one_cell_fleet([200])
+    expect encoded.file == encode(survey, along_the_cut, one_cell_fleet([200]), budget).file
+  }
+}
+
+test "a lost boat only gives up bits to a fairway that opens another's passage" (river: River) {
+  survey = river.survey()
+  channel = river.channel()
+  boats = one_cell_fleet(river.drafts())
+  for budget in 8..100 {
+    // If the deepest boat is lost even when it's alone, that file is all slopes.
+    alone = encode(survey, channel, boats.last_items(1), budget)
+    if alone.lost == [] { break }
+
+    slopes = decode(alone.file)
+    together = encode(survey, channel, boats, budget)
+    lost_by_slopes = boats.count(boat => not can_pass(slopes, channel, boat.draft))
+    expect together.file == alone.file or together.lost.size < lost_by_slopes
+  }
 }
 
 // A boat is kept if the budget covers its own need and those of all the boats ahead of it.

@@ -6,7 +6,7 @@ import soundings { Side }
 import /src/samples { Bed, any_channel, can_pass, is_within }
 import ./beds { one_cell_fleet }
 
-type WideSide = Int where 25 <= it <= 100
+type LargeSide = Int where 25 <= it <= 100
 
 // Encodes a survey at a budget of each size, from a blank chart to an exact one.
 fn expect_good_files(bed: Bed, width: Side, height: Side, seed: u32) {
@@ -31,10 +31,10 @@ fn expect_good_files(bed: Bed, width: Side, height: Side, seed: u32) {
   expect soundings.decode(soundings.encode(survey, channel, boats, 1 << 30).file) == survey
 }
 
-test "a wide survey of any shape gives a good file" (
+test "a large survey of any shape gives a good file" (
   bed: Bed,
-  width: WideSide,
-  height: WideSide,
+  width: LargeSide,
+  height: LargeSide,
   seed: u32,
 ) {
   expect_good_files(bed, width, height, seed)
