@@ -1,7 +1,9 @@
 // What `encode` and `decode` promise their callers. Each other rule has its own file in tests/.
 
 import ./src/samples { River, Sample, SmallBeam, can_pass, corner_to_corner, drawn, is_within }
-import ./tests/beds { along_the_trench, fleet, island, one_cell_fleet, past_the_island, trench }
+import ./tests/beds {
+  along_the_trench, between, fleet, island, one_cell_fleet, past_the_island, trench,
+}
 import ./tests/traffic { Reach, Traffic }
 
 type Budget = Int where 8 <= it <= 400
@@ -157,4 +159,16 @@ test "a refusal says what to change" {
   expect "{EncodeError.budget_below(8)}"
     == "the budget is less than the 8 bytes that a blank chart takes"
   expect "{DecodeError.too_many_cells(9)}" == "the chart has 9 cells, which is more than max_cells"
+}
+
+test "a refusal names the first end that's off the grid, and only then the budget" {
+  (channel, message) = each(
+    (between(3, 0, 0, -1), "the channel's end at 3, 0 is outside the grid"),
+    (between(0, 0, 0, -1), "the channel's end at 0, -1 is outside the grid"),
+    (between(0, 0, 0, 0), "the budget is less than the 8 bytes that a blank chart takes"),
+  )
+
+  var refusal = ""
+  _ = encode(drawn("555"), channel, [], 0) catch e { refusal = "{e}" }
+  expect refusal == message
 }

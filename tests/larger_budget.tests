@@ -2,6 +2,7 @@
 // on larger beds.
 
 import soundings { Boat, Cell, Channel, Grid, decode, encode }
+import /demo/river as demo_river
 import /src/compress { smallest_size }
 import /src/samples { River, Sample, SmallBeam }
 import ./beds { fleet, island, one_cell_fleet, past_the_island }
@@ -90,4 +91,16 @@ test "a wide boat that gets through on a narrow one's fairway isn't lost to a de
   boats = fleet([(100, 1), (400, 1), (100, 16)])
   expect encode(survey, channel, boats, 10).lost == fleet([(400, 1)])
   expect_no_boat_lost_again(survey, channel, boats)
+}
+
+// README.md warns of this.
+test "one more byte can give a coarser chart, which still keeps the boat" {
+  (budget, wet_cells) = each((402, 9619), (403, 6016))
+  encoded =
+    encode(demo_river.survey(288, 96), demo_river.channel(288, 96), fleet([(280, 3)]), budget)
+  expect encoded.lost == [] and encoded.too_deep == [] and encoded.too_wide == []
+
+  chart = decode(encoded.file)
+  depths = List.filled_by(288 * 96, i => chart.at(i % 288, i / 288))
+  expect depths.count(shown => shown is some(depth) and depth > 0) == wet_cells
 }

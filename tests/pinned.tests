@@ -2,9 +2,12 @@
 
 import codec
 import crc
-import soundings { Boat, encode }
+import soundings { Boat, Encoded, Grid, encode }
+import /demo/river
 import /src/samples { River, Shelf }
-import ./beds { along_the_trench, fleet, trench }
+import ./beds {
+  along_the_last_row, along_the_trench, barges, fleet, gapped_reach, short_shelf, trench,
+}
 import ./traffic { Reach, Traffic }
 
 test "boats of one cell get the files that they did before there were beams" {
@@ -60,4 +63,74 @@ test "a file for one boat, for none, or that keeps a whole fleet of one cell, ne
   }
 
   expect checksum == 3214081541
+}
+
+fn on_the_river(width: Int, height: Int, sizes: [(Int, Int)]) -> Traffic {
+  Traffic {
+    survey: river.survey(width, height),
+    channel: river.channel(width, height),
+    boats: fleet(sizes),
+  }
+}
+
+fn on_the_last_row(survey: Grid, sizes: [(Int, Int)]) -> Traffic {
+  Traffic { survey, channel: along_the_last_row(survey), boats: fleet(sizes) }
+}
+
+fn Traffic.encoded(self, budget: Int) -> Encoded { encode(@survey, @channel, @boats, budget) }
+
+// Returns how many bytes the file has, and the last four in hex, which are its checksum.
+fn Traffic.file(self, budget: Int) -> (Int, Text) {
+  bytes = @encoded(budget).file
+  (bytes.size, codec.hex(bytes[bytes.size - 4..]))
+}
+
+// Expects each boat to be kept at its budget, and lost with one byte less.
+fn Traffic.expect_kept_from(self, budgets: [Int]) {
+  for i, boat in @boats {
+    expect not @encoded(budgets[i]).lost.has(boat)
+    expect @encoded(budgets[i] - 1).lost.has(boat)
+  }
+}
+
+test "four wide boats of one beam take turns on the demo's river" {
+  traffic = on_the_river(1024, 256, barges)
+  traffic.expect_kept_from([28, 31, 31, 147])
+  expect traffic.encoded(88).lost == fleet([(285, 9)])
+  expect traffic.file(88) == (86, "0ec0a1ae")
+}
+
+test "three boats of one cell take turns on the short shelf" {
+  traffic = on_the_last_row(short_shelf(), [(300, 1), (340, 1), (750, 1)])
+  for (budget, size, ending) in [(100, 99, "01c11dc8"), (200, 200, "0e6460c2")] {
+    expect traffic.file(budget) == (size, "{ending}")
+    expect traffic.encoded(budget).lost == fleet([(750, 1)])
+  }
+}
+
+test "a wide boat's turn adds to a narrow one's on the gapped reach" {
+  traffic = on_the_last_row(gapped_reach(), [(352, 1), (200, 33)])
+  expect traffic.encoded(316).lost == fleet([(200, 33)]) and traffic.file(316).1 == "1214b9c3"
+  expect traffic.encoded(317).lost == [] and traffic.file(317).1 == "28b7d82a"
+}
+
+test "two boats of two beams are kept from 51 bytes on the small river" {
+  traffic = on_the_river(288, 96, [(220, 1), (150, 2)])
+  expect traffic.encoded(50).lost == fleet([(150, 2)])
+  for budget in [51, 52] {
+    expect traffic.encoded(budget).lost == [] and traffic.file(budget) == (51, "9cfcecd1")
+  }
+}
+
+test "three boats of three beams are kept in their order on the small river" {
+  traffic = on_the_river(288, 96, [(280, 1), (220, 3), (120, 9)])
+  traffic.expect_kept_from([53, 81, 100])
+  expect traffic.file(90) == (90, "eca3d232")
+  expect traffic.file(150) == (146, "056af5b3")
+}
+
+test "three boats of one cell are kept in their order on the small river" {
+  traffic = on_the_river(288, 96, [(120, 1), (220, 1), (280, 1)])
+  traffic.expect_kept_from([26, 44, 53])
+  expect traffic.file(48) == (48, "6e6fc97f")
 }
