@@ -13,7 +13,7 @@ import ./route { Route, find_route, squares_over }
 import ./sketch { Sketch }
 import ./track { Track, find_track }
 import ./turns { add_in_turn, swap_in_turn }
-import ./worth { Scale }
+import ./worth { Weights }
 
 // Returns the size in bytes of a file that shows nothing.
 pub fn smallest_size(survey: Grid) -> Int {
@@ -30,21 +30,21 @@ pub fn compress(survey: Grid, channel: Channel, hulls: [Hull], budget: Size) -> 
 
   drafts = hulls.map(hull => hull.draft).sorted()
   whole = Patch.whole(survey)
-  shoals = Pyramid.new(survey)
-  scale = scale_for(drafts)
+  pyramid = Pyramid.new(survey)
+  weights = weights_for(drafts)
   bits = 8 * budget - file.frame_size(whole)
 
-  tracks = hardest(hulls).map(hull => find_track(shoals, channel, hull))
-  sloping = refine(shoals, scale, tracks, bits)
+  tracks = hardest(hulls).map(hull => find_track(pyramid, channel, hull))
+  sloping = refine(pyramid, weights, tracks, bits)
   bytes = file.write(whole, sloping.nodes)
   if not sloping.is_blocked { return bytes }
 
   // There isn't room to show the tracks in slopes, so start again with fairways.
   fairway_bits = bits - flags_size(whole, false)
   if hulls.any(hull => hull.beam > 1) {
-    Laid { fairways, is_blocked } = lay_fairways(shoals, channel, tracks, fairway_bits)
+    Laid { fairways, is_blocked } = lay_fairways(pyramid, channel, tracks, fairway_bits)
     if not is_blocked {
-      detail = refine(shoals, scale, [], bits - file.fairways_size(whole, fairways))
+      detail = refine(pyramid, weights, [], bits - file.fairways_size(whole, fairways))
       return file.write(whole, detail.nodes, fairways)
     }
 
@@ -54,29 +54,29 @@ pub fn compress(survey: Grid, channel: Channel, hulls: [Hull], budget: Size) -> 
       return unfinished
     }
 
-    blank = Sketch.new(shoals, channel)
+    blank = Sketch.new(pyramid, channel)
     return if hulls.all(hull => hull.beam == hulls[0].beam) {
-      swap_in_turn(blank, scale, hulls, budget)
+      swap_in_turn(blank, weights, hulls, budget)
     } else {
-      add_in_turn(blank, scale, hulls, budget)
+      add_in_turn(blank, weights, hulls, budget)
     }
   }
 
   // Boats of one cell can share one fairway. Use it if it lets more of them through, and leave
   // what's over to the boats that are deeper still.
   charted_depth = controlling_depth(read_back(bytes, survey), channel)
-  fairway = deepest_fairway(shoals, channel, drafts, charted_depth, fairway_bits)
+  fairway = deepest_fairway(pyramid, channel, drafts, charted_depth, fairway_bits)
 
   // So far, slopes were only tried for the deepest boat. A shallower one's may keep more.
   depth = fairway.map(found => Int(found.depth)) else charted_depth
   if hulls.size > 1 and drafts.first_where(draft => draft > depth) is some(first_lost) {
-    in_turn = swap_in_turn(Sketch.new(shoals, channel), scale, hulls, budget)
+    in_turn = swap_in_turn(Sketch.new(pyramid, channel), weights, hulls, budget)
     if controlling_depth(read_back(in_turn, survey), channel) >= first_lost { return in_turn }
   }
 
   flats = fairway else return bytes
   still_blocked = if flats.depth == drafts.last() { tracks[..0] } else { tracks[..] }
-  rest = refine(shoals, scale, still_blocked, bits - flats.bit_count(whole))
+  rest = refine(pyramid, weights, still_blocked, bits - flats.bit_count(whole))
   file.write(whole, rest.nodes, [flats])
 }
 
@@ -103,17 +103,17 @@ data Laid { fairways: List<Fairway>, is_blocked: Bool }
 
 // Gives each track whose boat is still stopped a fairway over what the earlier ones left too
 // shallow. The first that doesn't fit gets what's left.
-fn lay_fairways(shoals: Pyramid, channel: Channel, tracks: [Track], bits: Int) -> Laid {
-  claim every flats in result.fairways { flats.is_deep(shoals.survey) }
+fn lay_fairways(pyramid: Pyramid, channel: Channel, tracks: [Track], bits: Int) -> Laid {
+  claim every flats in result.fairways { flats.is_deep(pyramid.survey) }
 
-  whole = Patch.whole(shoals.survey)
+  whole = Patch.whole(pyramid.survey)
   var fairways = List<Fairway>(), chart = Grid.new(whole.width, whole.height)
   for track in tracks {
     hull = track.hull
     if controlling_depth(chart, channel, hull.beam) >= hull.draft { continue }
 
     shallows = track.strip().filter(cell => chart.stored_at(cell.x, cell.y) < hull.draft)
-    squares = squares_over(shoals, shallows, hull.draft)
+    squares = squares_over(pyramid, shallows, hull.draft)
     flag_size = Int(not fairways.is_empty())
     room = bits - file.fairways_size(whole, fairways) - flag_size
     fitting = Fairway { depth: hull.draft, squares }.fitting_count(whole, room)
@@ -145,7 +145,7 @@ fn opens_all(chart: Grid, channel: Channel, tracks: [Track]) -> Bool {
 // The drafts within `charted_depth` stay in the search, and count as fitting. So every budget tries
 // the same drafts until one fits that didn't before, and a larger one can't settle for less.
 fn deepest_fairway(
-  shoals: Pyramid,
+  pyramid: Pyramid,
   channel: Channel,
   drafts: [i16],
   charted_depth: Int,
@@ -153,7 +153,7 @@ fn deepest_fairway(
 ) -> Fairway? {
   claim if result is some(flats) { flats.depth > charted_depth and drafts.has(flats.depth) }
   claim if result is some(flats) {
-    every square in flats.squares { square.is_deep(shoals.survey, flats.depth) }
+    every square in flats.squares { square.is_deep(pyramid.survey, flats.depth) }
   }
 
   var best: Fairway? = none
@@ -162,7 +162,7 @@ fn deepest_fairway(
     draft = drafts[tried]
     if draft <= charted_depth {
       low = tried + 1
-    } else if fairway_within(shoals, channel, draft, bits) is some(flats) {
+    } else if fairway_within(pyramid, channel, draft, bits) is some(flats) {
       best = flats
       low = tried + 1
     } else {
@@ -176,17 +176,17 @@ fn deepest_fairway(
 }
 
 // Returns none if the draft's fairway takes more than `bits`.
-fn fairway_within(shoals: Pyramid, channel: Channel, draft: i16, bits: Int) -> Fairway? {
-  flats = Fairway { depth: draft, squares: route_for(shoals, channel, draft).squares }
-  fitting = flats.fitting_count(Patch.whole(shoals.survey), bits)
+fn fairway_within(pyramid: Pyramid, channel: Channel, draft: i16, bits: Int) -> Fairway? {
+  flats = Fairway { depth: draft, squares: route_for(pyramid, channel, draft).squares }
+  fitting = flats.fitting_count(Patch.whole(pyramid.survey), bits)
   if fitting == flats.squares.size { flats } else { none }
 }
 
-fn route_for(shoals: Pyramid, channel: Channel, draft: i16) -> Route {
-  find_route(shoals, channel, draft) else panic("a draft that can get through has no route")
+fn route_for(pyramid: Pyramid, channel: Channel, draft: i16) -> Route {
+  find_route(pyramid, channel, draft) else panic("a draft that can get through has no route")
 }
 
-fn scale_for(drafts: [i16]) -> Scale {
-  if drafts.is_empty() { return Scale {} }
-  Scale { shallowest_draft: drafts[0], deepest_draft: drafts[drafts.size - 1] }
+fn weights_for(drafts: [i16]) -> Weights {
+  if drafts.is_empty() { return Weights {} }
+  Weights { shallowest_draft: drafts[0], deepest_draft: drafts[drafts.size - 1] }
 }

@@ -17,13 +17,13 @@ test "the search settles on the deepest fairway that fits" {
   // Each row of the trench is narrower and deeper than the last, so its fairway costs more.
   survey = Grid.filled_by(64, 8, (_, y) => [100, 100, 100, 100, 200, 200, 300, 400][y])
   channel = Channel { from: grid.Cell { x: 0, y: 7 }, to: grid.Cell { x: 63, y: 7 } }
-  shoals = Pyramid.new(survey)
+  pyramid = Pyramid.new(survey)
   drafts: List<i16> = [50, 100, 150, 200, 250, 300, 400]
   fitting = each(drafts)
-  flats = Fairway { depth: fitting, squares: route_for(shoals, channel, fitting).squares }
+  flats = Fairway { depth: fitting, squares: route_for(pyramid, channel, fitting).squares }
   bits = flats.bit_count(Patch.whole(survey))
-  expect deepest_fairway(shoals, channel, drafts, 0, bits) is some(found)
+  expect deepest_fairway(pyramid, channel, drafts, 0, bits) is some(found)
     and found.depth >= fitting
     and found.bit_count(Patch.whole(survey)) <= bits
-  expect deepest_fairway(shoals, channel, drafts, 0, 10) is none
+  expect deepest_fairway(pyramid, channel, drafts, 0, 10) is none
 }

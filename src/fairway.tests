@@ -8,7 +8,7 @@ test "a fairway shows its depth on its squares, and nothing elsewhere" (sample: 
   survey = sample.survey()
   draft = max(controlling_depth(survey, sample.channel()), 1)
   way = find_route(Pyramid.new(survey), sample.channel(), i16(draft)) else return
-  fairway = Fairway { depth: way.draft, squares: way.squares }
+  fairway = Fairway { depth: i16(draft), squares: way.squares }
 
   var out = Writer.new(), chart = Grid.new(survey.width, survey.height)
   fairway.write(edit out, Patch.whole(survey))
@@ -27,9 +27,9 @@ test "the squares that fit are the most that can be written in the bits" (sample
   whole = Patch.whole(survey)
   draft = max(controlling_depth(survey, sample.channel()), 1)
   way = find_route(Pyramid.new(survey), sample.channel(), i16(draft)) else return
-  fairway = Fairway { depth: way.draft, squares: way.squares }
+  fairway = Fairway { depth: i16(draft), squares: way.squares }
   for count in 1..=way.squares.size {
-    bits = Fairway { depth: way.draft, squares: way.squares[..count] }.bit_count(whole)
+    bits = Fairway { depth: i16(draft), squares: way.squares[..count] }.bit_count(whole)
     expect fairway.fitting_count(whole, bits) >= count
     expect fairway.fitting_count(whole, bits - 1) < count
   }

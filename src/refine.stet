@@ -10,7 +10,7 @@ import ./plane { Plane }
 import ./pyramid { Pyramid }
 import ./relief { Node, flags_size, plane_size }
 import ./track { Track }
-import ./worth { Hidden, Scale, flooded }
+import ./worth { Hidden, Weights, flooded }
 
 // Splitting a patch is expected to uncover its hidden water at about this many bits for the lot.
 const bits_to_uncover = 96
@@ -50,7 +50,7 @@ pub data Refined { nodes: List<Node>, is_blocked: Bool }
 
 // Returns a tree that takes no more than `bits`. It stops at the first step that doesn't fit, so a
 // larger budget only ever adds to the same tree.
-pub fn refine(pyramid: Pyramid, scale: Scale, tracks: [Track], bits: Int) -> Refined {
+pub fn refine(pyramid: Pyramid, weights: Weights, tracks: [Track], bits: Int) -> Refined {
   require bits >= flags_size(Patch.whole(pyramid.survey), false)
 
   var tree = Tree.new(pyramid)
@@ -61,7 +61,7 @@ pub fn refine(pyramid: Pyramid, scale: Scale, tracks: [Track], bits: Int) -> Ref
       else return Refined { nodes: take tree.nodes, is_blocked: true }
   }
 
-  tree.polish_all(pyramid, scale, leaves)
+  tree.polish_all(pyramid, weights, leaves)
   Refined { nodes: take tree.nodes, is_blocked: false }
 }
 
@@ -72,10 +72,10 @@ pub fn Tree.show_track(edit self, pyramid: Pyramid, track: Track, bits: Int) -> 
 }
 
 // Grows the tree by cosmetic detail, to no more than `bits` in all.
-pub fn Tree.show_detail(edit self, pyramid: Pyramid, scale: Scale, bits: Int) {
+pub fn Tree.show_detail(edit self, pyramid: Pyramid, weights: Weights, bits: Int) {
   @bit_limit = bits
   leaves = @leaves(pyramid)
-  @polish_all(pyramid, scale, leaves)
+  @polish_all(pyramid, weights, leaves)
 }
 
 fn Tree.leaves(edit self, pyramid: Pyramid) -> List<Leaf> {
@@ -139,24 +139,24 @@ fn Tree.plane_to_unblock(
   if 2 * lack_with_plane <= lack { plane } else { none }
 }
 
-fn Tree.polish_all(edit self, pyramid: Pyramid, scale: Scale, leaves: [Leaf]) {
-  if @polish(pyramid, scale, leaves) is some(dry) { _ = @polish(pyramid, flooded, dry) }
+fn Tree.polish_all(edit self, pyramid: Pyramid, weights: Weights, leaves: [Leaf]) {
+  if @polish(pyramid, weights, leaves) is some(dry) { _ = @polish(pyramid, flooded, dry) }
 }
 
 // Takes the steps that uncover the most water for each bit. Returns the leaves with dry land once
 // no water is hidden, or none if the bits ran out before that.
-fn Tree.polish(edit self, pyramid: Pyramid, scale: Scale, leaves: [Leaf]) -> List<Leaf>? {
+fn Tree.polish(edit self, pyramid: Pyramid, weights: Weights, leaves: [Leaf]) -> List<Leaf>? {
   var work = Work { agenda: Agenda<Job>.new() }, quarters = List<Leaf>()
-  for leaf in leaves { @plan(pyramid, scale, leaf, edit work) }
+  for leaf in leaves { @plan(pyramid, weights, leaf, edit work) }
   while work.agenda.pop() is some(job) {
     match job.step {
       :add_plane(plane, priority) => {
         leaf = try @add_plane(job.leaf, plane)
-        work.queue(pyramid, scale, Job { leaf, step: :split }, priority)
+        work.queue(pyramid, weights, Job { leaf, step: :split }, priority)
       }
       :split => {
         if not @split(pyramid, job.leaf, edit quarters) { return none }
-        for leaf in quarters { @plan(pyramid, scale, leaf, edit work) }
+        for leaf in quarters { @plan(pyramid, weights, leaf, edit work) }
       }
     }
   }
@@ -165,19 +165,19 @@ fn Tree.polish(edit self, pyramid: Pyramid, scale: Scale, leaves: [Leaf]) -> Lis
 }
 
 // A priority of 0 means that the leaf hides no water.
-fn Work.queue(edit self, pyramid: Pyramid, scale: Scale, job: Job, priority: Int) {
+fn Work.queue(edit self, pyramid: Pyramid, weights: Weights, job: Job, priority: Int) {
   if priority > 0 {
     @agenda.push(job, priority)
-  } else if pyramid.shoal_of(job.leaf.patch) <= scale.surface {
+  } else if pyramid.shoal_of(job.leaf.patch) <= weights.surface {
     @dry.push(job.leaf)
   }
 }
 
 // Queues the better step for a leaf.
-fn Tree.plan(self, pyramid: Pyramid, scale: Scale, leaf: Leaf, edit work: Work) {
+fn Tree.plan(self, pyramid: Pyramid, weights: Weights, leaf: Leaf, edit work: Work) {
   node = @nodes[leaf.node]
   plane = node.plane else (fit(pyramid, leaf.patch, leaf.guess.slope) else return)
-  hidden = scale.measure(pyramid.survey, @chart, leaf.patch, plane)
+  hidden = weights.measure(pyramid.survey, @chart, leaf.patch, plane)
   by_plane = plane_priority(leaf, plane, hidden)
 
   (step, priority): (Step, Int) = if not node.is_surveyed {
@@ -190,7 +190,7 @@ fn Tree.plan(self, pyramid: Pyramid, scale: Scale, leaf: Leaf, edit work: Work) 
     (:split, split_priority(hidden.now))
   }
 
-  work.queue(pyramid, scale, Job { leaf, step }, priority)
+  work.queue(pyramid, weights, Job { leaf, step }, priority)
 }
 
 // Returns the water that a plane uncovers for each bit, or none if a split should do better.

@@ -1,27 +1,27 @@
 import ./file
 import ./passage { Hull, controlling_depth }
-import ./route { Route, find_route }
+import ./route { find_route }
 import ./samples { Sample, SmallBeam, can_pass }
 import ./track { find_track }
 
 type Bits = Int where 3 <= it <= 2000
 
-// Returns the tree for the deepest boat that can get through, its route, and the chart it shows.
-fn refined(sample: Sample, bits: Int) -> (List<Node>, Route?, Grid) {
+// Returns the tree for the deepest boat that can get through, its track, and the chart it shows.
+fn refined(sample: Sample, bits: Int) -> (List<Node>, Track?, Grid) {
   survey = sample.survey()
-  shoals = Pyramid.new(survey)
+  pyramid = Pyramid.new(survey)
   draft = i16(max(controlling_depth(survey, sample.channel()), 1))
-  way = find_route(shoals, sample.channel(), draft)
-  scale = Scale { shallowest_draft: draft, deepest_draft: draft }
+  way = find_route(pyramid, sample.channel(), draft)
+  weights = Weights { shallowest_draft: draft, deepest_draft: draft }
   tracks: List<Track> = if way is some(route) {
     [Track { hull: Hull { beam: 1, draft }, corners: route.cells }]
   } else {
     []
   }
 
-  nodes = refine(shoals, scale, tracks, bits).nodes
+  nodes = refine(pyramid, weights, tracks, bits).nodes
   bytes = file.write(Patch.whole(survey), nodes)
-  (nodes, way, file.read(bytes, survey.cells.size) catch e { panic("{e}") })
+  (nodes, tracks.first(), file.read(bytes, survey.cells.size) catch e { panic("{e}") })
 }
 
 fn refined_patches(nodes: [Node], index: Int, patch: Patch) -> List<Patch> {
@@ -42,10 +42,10 @@ test "while the passage is closed, only patches on its route are refined" (
   sample: Sample,
   bits: Bits,
 ) {
-  (nodes, way, chart) = refined(sample, bits)
-  if way is some(blocked) and not can_pass(chart, sample.channel(), blocked.draft) {
+  (nodes, track, chart) = refined(sample, bits)
+  if track is some(blocked) and not can_pass(chart, sample.channel(), blocked.hull.draft) {
     for patch in refined_patches(nodes, 0, Patch.whole(chart)) {
-      expect blocked.cells.any(cell => patch.has(cell))
+      expect blocked.corners.any(cell => patch.has(cell))
     }
   }
 }
@@ -65,11 +65,11 @@ test "a tree that isn't blocked opens every track, and takes no more than its bi
 ) {
   survey = sample.survey()
   channel = sample.channel()
-  shoals = Pyramid.new(survey)
+  pyramid = Pyramid.new(survey)
   hulls = [1, beams.0, beams.1]
     .map(beam => Hull { beam, draft: i16(controlling_depth(survey, channel, beam)) })
     .filter(hull => hull.draft > 0)
-  tree = refine(shoals, Scale {}, hulls.map(hull => find_track(shoals, channel, hull)), bits)
+  tree = refine(pyramid, Weights {}, hulls.map(hull => find_track(pyramid, channel, hull)), bits)
   bytes = file.write(Patch.whole(survey), tree.nodes)
   chart = file.read(bytes, survey.cells.size)
 
@@ -86,20 +86,20 @@ test "a tree that's grown in stages only gains water, and counts its bits rightl
   survey = sample.survey()
   channel = sample.channel()
   whole = Patch.whole(survey)
-  shoals = Pyramid.new(survey)
-  var tree = Tree.new(shoals), last = Grid.new(survey.width, survey.height)
+  pyramid = Pyramid.new(survey)
+  var tree = Tree.new(pyramid), last = Grid.new(survey.width, survey.height)
   for (more, width) in [(stages.0, 1), (stages.1, beam)] {
     hull = Hull { beam: width, draft: i16(controlling_depth(survey, channel, width)) }
     if hull.draft == 0 { continue }
     limit = tree.bit_count + more / 8
-    is_open = tree.show_track(shoals, find_track(shoals, channel, hull), limit)
+    is_open = tree.show_track(pyramid, find_track(pyramid, channel, hull), limit)
     chart = file.read(file.write(whole, tree.nodes), survey.cells.size)
     expect tree.bit_count <= limit and last.errs_shallow_of(chart)
     expect not is_open or can_pass(chart, channel, hull.draft, width)
     last = chart
   }
 
-  tree.show_detail(shoals, Scale {}, tree.bit_count + stages.2)
+  tree.show_detail(pyramid, Weights {}, tree.bit_count + stages.2)
   bytes = file.write(whole, tree.nodes)
   chart = file.read(bytes, survey.cells.size)
   expect bytes.size == (file.frame_size(whole) + tree.bit_count).ceil_div(8)

@@ -7,7 +7,6 @@ import ./patch { Patch }
 import ./pyramid { Pyramid }
 
 pub data Route {
-  draft: i16,
   // Each of these is a patch that shares part of a side with the next.
   squares: List<Patch>,
   // A line of cells from one end of the channel to the other, through the squares' middles.
@@ -119,7 +118,7 @@ fn Search.trace_back(self, last: Int, end: Cell) -> Route {
     any visit in @visits { visit.square == square }
   }
 
-  var route = Route { draft: @draft, squares: [], cells: [] }
+  var route = Route { squares: [], cells: [] }
   var at = last, exit = end
   loop {
     Visit { square, previous, left, entered } = @visits[at]

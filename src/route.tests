@@ -5,14 +5,14 @@ import ./samples { Sample }
 test "a route is a line of deep cells, inside deep squares, from end to end" (sample: Sample) {
   survey = sample.survey()
   channel = sample.channel()
-  shoals = Pyramid.new(survey)
+  pyramid = Pyramid.new(survey)
   draft = controlling_depth(survey, channel)
-  if draft < 32_767 { expect find_route(shoals, channel, i16(draft + 1)) is none }
+  if draft < 32_767 { expect find_route(pyramid, channel, i16(draft + 1)) is none }
   if draft == 0 { return }
 
-  route = find_route(shoals, channel, i16(draft)) else panic("no route")
+  route = find_route(pyramid, channel, i16(draft)) else panic("no route")
   expect route.cells.first() == channel.to and route.cells.last() == channel.from
-  expect route.squares.all(square => shoals.floor_of(square) >= draft)
+  expect route.squares.all(square => pyramid.floor_of(square) >= draft)
   for i, cell in route.cells {
     expect survey.at(cell.x, cell.y) is some(depth) and depth >= draft
     expect route.squares.count(square => square.has(cell)) == 1

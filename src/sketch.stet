@@ -9,15 +9,15 @@ import ./pyramid { Pyramid }
 import ./refine { Tree }
 import ./route { squares_over }
 import ./track { Track, find_track }
-import ./worth { Scale }
+import ./worth { Weights }
 
 pub type Sketch {
-  pub readonly shoals: read Pyramid,
+  pub readonly pyramid: read Pyramid,
   channel: Channel,
   tree: Tree,
   pub readonly fairways: List<Fairway> = [],
 }
-  claim every flats in @fairways { flats.is_deep(@shoals.survey) }
+  claim every flats in @fairways { flats.is_deep(@pyramid.survey) }
 
 // A boat's track, and the part of its fairway that a sketch doesn't show yet.
 pub data Goal { track: Track, flats: Fairway }
@@ -29,8 +29,8 @@ pub type Way = slopes | fairway
 pub data Turn { way: Way, size: Int }
 
 // Returns a sketch that shows nothing.
-pub fn Sketch.new(shoals: Pyramid, channel: Channel) -> Sketch {
-  Sketch { shoals, channel, tree: Tree.new(shoals) }
+pub fn Sketch.new(pyramid: Pyramid, channel: Channel) -> Sketch {
+  Sketch { pyramid, channel, tree: Tree.new(pyramid) }
 }
 
 pub fn Sketch.bytes(self) -> List<u8> { file.write(@whole(), @tree.nodes, @fairways) }
@@ -43,11 +43,11 @@ pub fn Sketch.depth(self, beam: Int) -> Int { controlling_depth(@chart(), @chann
 
 // The hull has to be one that can get through on the survey.
 pub fn Sketch.goal_for(self, hull: Hull) -> Goal {
-  claim result.flats.is_deep(@shoals.survey)
+  claim result.flats.is_deep(@pyramid.survey)
 
-  track = find_track(@shoals, @channel, hull)
+  track = find_track(@pyramid, @channel, hull)
   chart = @chart()
-  squares = squares_over(@shoals, track.strip(), hull.draft)
+  squares = squares_over(@pyramid, track.strip(), hull.draft)
     .filter(square => not shows(chart, square, hull.draft))
   Goal { track, flats: Fairway { depth: hull.draft, squares } }
 }
@@ -59,10 +59,10 @@ fn shows(chart: Grid, square: Patch, depth: i16) -> Bool {
 // Shows as much of a track as the budget has room for, and returns whether that's all of it. A
 // larger budget only adds to what a smaller one shows.
 pub fn Sketch.grow(edit self, goal: Goal, way: Way, budget: Int) -> Bool {
-  proved require goal.flats.is_deep(@shoals.survey)
+  proved require goal.flats.is_deep(@pyramid.survey)
 
   if way is :slopes {
-    return @tree.show_track(@shoals, goal.track, @bits_for_tree(budget))
+    return @tree.show_track(@pyramid, goal.track, @bits_for_tree(budget))
   }
 
   flats = goal.flats
@@ -75,13 +75,13 @@ pub fn Sketch.grow(edit self, goal: Goal, way: Way, budget: Int) -> Bool {
 }
 
 // Spends the rest of the budget on cosmetic detail.
-pub fn Sketch.polish(edit self, scale: Scale, budget: Int) {
-  @tree.show_detail(@shoals, scale, @bits_for_tree(budget))
+pub fn Sketch.polish(edit self, weights: Weights, budget: Int) {
+  @tree.show_detail(@pyramid, weights, @bits_for_tree(budget))
 }
 
 // Whether the budget has room for the whole of a track, in one way or the other.
 pub fn Sketch.has_room(self, goal: Goal, budget: Int) -> Bool {
-  proved require goal.flats.is_deep(@shoals.survey)
+  proved require goal.flats.is_deep(@pyramid.survey)
 
   if @size_with(goal.flats) <= budget { return true }
   var grown = copy self
@@ -91,7 +91,7 @@ pub fn Sketch.has_room(self, goal: Goal, budget: Int) -> Bool {
 // Returns the turn with the smallest size that lets a boat through, or one of `too_large` if none
 // is smaller. From a blank sketch, that's no more than the boat needs when it's listed alone.
 pub fn Sketch.cheapest_turn(self, goal: Goal, too_large: Int = Int.max_value()) -> Turn {
-  proved require goal.flats.is_deep(@shoals.survey)
+  proved require goal.flats.is_deep(@pyramid.survey)
 
   hull = goal.track.hull
   var best = Turn { way: :fairway, size: min(@size_with(goal.flats), too_large) }
@@ -127,6 +127,6 @@ fn Sketch.bit_count(self) -> Int {
   file.frame_size(@whole()) + @tree.bit_count + fairways_size(@whole(), @fairways)
 }
 
-fn Sketch.chart(self) -> Grid { read_back(@bytes(), @shoals.survey) }
+fn Sketch.chart(self) -> Grid { read_back(@bytes(), @pyramid.survey) }
 
-fn Sketch.whole(self) -> Patch { Patch.whole(@shoals.survey) }
+fn Sketch.whole(self) -> Patch { Patch.whole(@pyramid.survey) }

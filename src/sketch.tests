@@ -9,8 +9,8 @@ test "a turn is the smallest growth, in either way, that lets its boat through" 
 ) {
   survey = shelf.survey()
   channel = shelf.channel()
-  shoals = Pyramid.new(survey)
-  var sketch = Sketch.new(shoals, channel)
+  pyramid = Pyramid.new(survey)
+  var sketch = Sketch.new(pyramid, channel)
   for (beam, share) in [first, second] {
     draft = controlling_depth(survey, channel, beam) * share / 100
     if sketch.depth(beam) >= draft { continue }
@@ -34,6 +34,6 @@ test "a turn is the smallest growth, in either way, that lets its boat through" 
     expect before.errs_shallow_of(sketch.chart()) and sketch.chart().errs_shallow_of(survey)
   }
 
-  sketch.polish(Scale {}, 1 << 20)
+  sketch.polish(Weights {}, 1 << 20)
   expect sketch.chart() == survey
 }

@@ -1,8 +1,12 @@
-// Finds a way through the survey for one hull that's cheap to describe.
+// Finds a way through the survey for one hull that's cheap to describe. There are two searches.
 //
-// A file pays for each patch that it splits, and to show a boat's way it has to split those that
-// the boat touches and that aren't deep enough all over. So a wide boat pays a toll for each one
-// that it enters, and takes the way with the least to pay.
+// A boat of one cell fits any square, so it searches square by square for the shortest chain of
+// deep ones (route.stet).
+//
+// A wide boat searches position by position, which is much slower but counts bits more closely. A
+// file pays for each patch that it splits, and to show a boat's way it has to split those that the
+// boat touches and that aren't deep enough all over. So the boat pays a toll for each one that it
+// enters, and takes the way with the least to pay.
 
 import ./clearance { berth, clearances }
 import ./grid { Cell }
@@ -39,7 +43,6 @@ fn newly_covered(from: Int, to: Int, beam: Int) -> (Int, Int) {
 
 // The hull has to be one that can get through.
 pub fn find_track(pyramid: Pyramid, channel: Channel, hull: Hull) -> Track {
-  // A boat of one cell fits any square, so it can search square by square, which is much faster.
   corners = if hull.beam == 1 {
     find_route(pyramid, channel, hull.draft).map(route => route.cells)
   } else {

@@ -34,7 +34,7 @@ test "a toll is the number of shallow patches that a step enters" (
   beam: SmallBeam,
 ) {
   survey = sample.survey()
-  shoals = Pyramid.new(survey)
+  pyramid = Pyramid.new(survey)
   draft = controlling_depth(survey, sample.channel(), beam)
   if draft == 0 { return }
 
@@ -45,21 +45,21 @@ test "a toll is the number of shallow patches that a step enters" (
       before = Cell { x: x - heading.dx, y: y - heading.dy }
       if is_afloat(survey, x, y, draft, beam)
           and is_afloat(survey, before.x, before.y, draft, beam) {
-        entered = shallow_patches(shoals, hull, Cell { x, y })
-          .difference(shallow_patches(shoals, hull, before))
-        expect toll(shoals, hull, Cell { x, y }, heading) == entered.size
+        entered = shallow_patches(pyramid, hull, Cell { x, y })
+          .difference(shallow_patches(pyramid, hull, before))
+        expect toll(pyramid, hull, Cell { x, y }, heading) == entered.size
       }
     }
   }
 }
 
 // Returns the scale, column and row of each patch under a boat that isn't deep all over.
-fn shallow_patches(shoals: Pyramid, hull: Hull, corner: Cell) -> Set<(Int, Int, Int)> {
+fn shallow_patches(pyramid: Pyramid, hull: Hull, corner: Cell) -> Set<(Int, Int, Int)> {
   var found = Set<(Int, Int, Int)>()
-  for scale in 0..=Patch.whole(shoals.survey).scale() {
+  for scale in 0..=Patch.whole(pyramid.survey).scale() {
     for y in corner.y..corner.y + hull.beam {
       for x in corner.x..corner.x + hull.beam {
-        if shoals.floor(scale, x, y) < hull.draft { found.add((scale, x >> scale, y >> scale)) }
+        if pyramid.floor(scale, x, y) < hull.draft { found.add((scale, x >> scale, y >> scale)) }
       }
     }
   }
@@ -71,8 +71,8 @@ test "a wide boat takes a detour through open water, and not a cut that only jus
   // The cut runs along the top three rows, and the detour along the bottom sixteen.
   survey = Grid.filled_by(64, 32, (x, y) => if 16 <= x < 48 and 3 <= y < 16 { 0 } else { 500 })
   channel = Channel { from: Cell { x: 0, y: 0 }, to: Cell { x: 63, y: 0 } }
-  shoals = Pyramid.new(survey)
-  strip = find_track(shoals, channel, Hull { beam: 3, draft: 500 }).strip()
-  expect route.squares_over(shoals, strip, 500).map(square => square.width)
+  pyramid = Pyramid.new(survey)
+  strip = find_track(pyramid, channel, Hull { beam: 3, draft: 500 }).strip()
+  expect route.squares_over(pyramid, strip, 500).map(square => square.width)
     == [16, 16, 16, 16, 16, 16]
 }

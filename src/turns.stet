@@ -6,11 +6,11 @@
 
 import ./passage { Hull }
 import ./sketch { Goal, Sketch }
-import ./worth { Scale }
+import ./worth { Weights }
 
 // Serves hulls of one beam, which are in rising order. Any file that lets one through lets the
 // shallower ones through too, so each turn starts from a blank sketch and replaces the last.
-pub fn swap_in_turn(blank: Sketch, scale: Scale, hulls: [Hull], budget: Int) -> List<u8> {
+pub fn swap_in_turn(blank: Sketch, weights: Weights, hulls: [Hull], budget: Int) -> List<u8> {
   var sketch = blank, kept = 0, measured = 0
   while kept < hulls.size {
     goal = deeper_goal(blank, hulls[kept..], least_needed(blank, kept + 1, measured))
@@ -30,13 +30,13 @@ pub fn swap_in_turn(blank: Sketch, scale: Scale, hulls: [Hull], budget: Int) -> 
     kept = kept_count(sketch, hulls)
   }
 
-  sketch.polish(scale, budget)
+  sketch.polish(weights, budget)
   sketch.bytes()
 }
 
 // Serves hulls of several beams, which are in rising order. What's shown for one boat may let a
 // wider one through, so nothing can be replaced, and each turn adds to the last.
-pub fn add_in_turn(blank: Sketch, scale: Scale, hulls: [Hull], budget: Int) -> List<u8> {
+pub fn add_in_turn(blank: Sketch, weights: Weights, hulls: [Hull], budget: Int) -> List<u8> {
   var sketch = blank, narrower = 0, measured = 0
   for alike in hulls.chunks_by(hull => hull.beam) {
     var kept = kept_count(sketch, alike)
@@ -61,7 +61,7 @@ pub fn add_in_turn(blank: Sketch, scale: Scale, hulls: [Hull], budget: Int) -> L
     narrower += alike.size
   }
 
-  sketch.polish(scale, budget)
+  sketch.polish(weights, budget)
   sketch.bytes()
 }
 
@@ -82,7 +82,7 @@ fn kept_count(sketch: Sketch, hulls: [Hull]) -> Int {
 // can meet within `allowance`. The hulls are of one beam, so that serves those before it too, and
 // a long list takes few searches.
 fn deeper_goal(sketch: Sketch, waiting: [Hull], allowance: Int) -> Goal? {
-  claim if result is some(goal) { goal.flats.is_deep(sketch.shoals.survey) }
+  claim if result is some(goal) { goal.flats.is_deep(sketch.pyramid.survey) }
 
   if allowance < sketch.size() { return none }
 

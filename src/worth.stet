@@ -7,7 +7,8 @@ import ./plane { Plane, RowLevel, Tilt, deepened }
 // Hidden depth counts this many times more where some boat could have used it.
 const usable_weight = 8
 
-pub data Scale {
+// What hidden depth is worth.
+pub data Weights {
   // Only what's hidden below this depth counts. The default is the water's surface.
   surface: i16 = 0,
   // With no boats, no depth is worth more than another.
@@ -16,12 +17,12 @@ pub data Scale {
 }
 
 // This counts dry land too, as if it were all under water.
-pub const flooded = Scale { surface: unknown }
+pub const flooded = Weights { surface: unknown }
 
 // The worth of the water that a patch hides: with nothing shown, as it is, and with a new plane.
 pub data Hidden { if_blank: Int = 0, now: Int = 0, with_plane: Int = 0 }
 
-pub simd fn Scale.measure(self, survey: Grid, chart: Grid, patch: Patch, plane: Plane) -> Hidden {
+pub simd fn Weights.measure(self, survey: Grid, chart: Grid, patch: Patch, plane: Plane) -> Hidden {
   ramp = plane.slope.ramp(patch)
   var total = Hidden {}
   for y in 0..patch.height {
@@ -39,7 +40,7 @@ pub simd fn Scale.measure(self, survey: Grid, chart: Grid, patch: Patch, plane: 
   total
 }
 
-inline fn Scale.measure_piece(
+inline fn Weights.measure_piece(
   self,
   soundings: [i16],
   shown: [i16],
@@ -59,7 +60,7 @@ inline fn Scale.measure_piece(
 }
 
 // Returns the worth of the water that one cell hides.
-pub inline fn Scale.hidden(self, sounding: i16, shown: i16) -> i32 {
+pub inline fn Weights.hidden(self, sounding: i16, shown: i16) -> i32 {
   claim (result > 0) == (sounding > shown and sounding > @surface)
 
   depth = i32(max(shown, @surface))
