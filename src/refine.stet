@@ -18,6 +18,20 @@ const bits_to_uncover = 96
 // A patch that hasn't been split. Its guess is the nearest plane at or above it in the tree.
 data Leaf { node: u32, patch: Patch, guess: Plane }
 
+fn root(pyramid: Pyramid) -> Leaf {
+  Leaf { node: 0, patch: Patch.whole(pyramid.survey), guess: Plane {} }
+}
+
+// Sets `quarters` to the patch's quarters, whose nodes start at `first`.
+fn Leaf.list_quarters(self, first: Int, edit quarters: List<Leaf>) {
+  quarters.clear()
+  for number in 0..4 {
+    patch = @patch.quarter(number) else continue
+    guess = @guess.within(@patch, patch)
+    quarters.push(Leaf { node: u32(first + quarters.size), patch, guess })
+  }
+}
+
 // What to do to a leaf next. After a plane, splitting it has the priority that's given.
 type Step = add_plane(Plane, Int) | split
 
@@ -54,57 +68,57 @@ pub fn refine(pyramid: Pyramid, weights: Weights, tracks: [Track], bits: Int) ->
   require bits >= flags_size(Patch.whole(pyramid.survey), false)
 
   var tree = Tree.new(pyramid)
-  tree.bit_limit = bits
-  var leaves = tree.leaves(pyramid)
-  for track in tracks {
-    leaves = tree.unblock(pyramid, track.strip(), track.hull.draft)
-      else return Refined { nodes: take tree.nodes, is_blocked: true }
-  }
-
-  tree.polish_all(pyramid, weights, leaves)
-  Refined { nodes: take tree.nodes, is_blocked: false }
+  is_open = tracks.all(track => tree.show_track(pyramid, track, bits))
+  if is_open { tree.show_detail(pyramid, weights, bits) }
+  Refined { nodes: take tree.nodes, is_blocked: not is_open }
 }
 
-// Grows the tree along a track, to no more than `bits` in all. Returns whether the track is open.
+// Refines each patch that hides part of a track's strip, largest first, to no more than `bits` in
+// all. Returns whether the track is open.
 pub fn Tree.show_track(edit self, pyramid: Pyramid, track: Track, bits: Int) -> Bool {
   @bit_limit = bits
-  @unblock(pyramid, track.strip(), track.hull.draft) is not none
-}
-
-// Grows the tree by cosmetic detail, to no more than `bits` in all.
-pub fn Tree.show_detail(edit self, pyramid: Pyramid, weights: Weights, bits: Int) {
-  @bit_limit = bits
-  leaves = @leaves(pyramid)
-  @polish_all(pyramid, weights, leaves)
-}
-
-fn Tree.leaves(edit self, pyramid: Pyramid) -> List<Leaf> {
-  @unblock(pyramid, [], 0) else panic("an empty strip takes no bits")
-}
-
-// Refines each patch that hides part of a strip, largest first. Returns all the leaves once the
-// strip is open, or none if the bits ran out before that.
-fn Tree.unblock(edit self, pyramid: Pyramid, take strip: List<Cell>, draft: i16) -> List<Leaf>? {
-  var leaves = List<Leaf>(), quarters = List<Leaf>(), to_check = Deque<(Leaf, List<Cell>)>()
-  to_check.push_back((Leaf { node: 0, patch: Patch.whole(pyramid.survey), guess: Plane {} }, strip))
+  draft = track.hull.draft
+  var quarters = List<Leaf>(), to_check = Deque<(Leaf, List<Cell>)>()
+  to_check.push_back((root(pyramid), track.strip()))
   while to_check.pop_front() is some((reached, cells)) {
-    // An earlier track may have given the patch a plane, or split it.
     node = @nodes[reached.node]
-    leaf = Leaf { ..reached, guess: node.plane else reached.guess }
-    is_whole = node.first_quarter == 0
-
     shallows = cells.filter(cell => @chart.stored_at(cell.x, cell.y) < draft)
-    if is_whole and (cells.is_empty() or (node.is_surveyed and shallows.is_empty())) {
-      leaves.push(leaf)
-    } else if is_whole
+    if cells.is_empty() or (node.is_surveyed and shallows.is_empty()) { continue }
+
+    // An earlier track may have given the patch a plane, or split it.
+    leaf = Leaf { ..reached, guess: node.plane else reached.guess }
+    if node.first_quarter == 0
         and node.plane is none
         and @plane_to_unblock(pyramid, leaf, shallows, draft) is some(plane) {
-      to_check.push_front((try @add_plane(leaf, plane), cells))
+      to_check.push_front((@add_plane(leaf, plane) else return false, cells))
     } else {
-      if not @split(pyramid, leaf, edit quarters) { return none }
+      if not @split(pyramid, leaf, edit quarters) { return false }
       for quarter in quarters {
         to_check.push_back((quarter, cells.filter(cell => quarter.patch.has(cell))))
       }
+    }
+  }
+
+  true
+}
+
+// Grows the tree by cosmetic detail, to no more than `bits` in all. Dry land comes last.
+pub fn Tree.show_detail(edit self, pyramid: Pyramid, weights: Weights, bits: Int) {
+  @bit_limit = bits
+  if @polish(pyramid, weights, @leaves(pyramid)) is some(dry) { _ = @polish(pyramid, flooded, dry) }
+}
+
+// Returns the patches that haven't been split, largest first. That order breaks ties in `polish`.
+fn Tree.leaves(self, pyramid: Pyramid) -> List<Leaf> {
+  var leaves = List<Leaf>(), quarters = List<Leaf>(), to_visit = Deque.of([root(pyramid)])
+  while to_visit.pop_front() is some(reached) {
+    node = @nodes[reached.node]
+    leaf = Leaf { ..reached, guess: node.plane else reached.guess }
+    if node.first_quarter == 0 {
+      leaves.push(leaf)
+    } else {
+      leaf.list_quarters(node.first_quarter, edit quarters)
+      for quarter in quarters { to_visit.push_back(quarter) }
     }
   }
 
@@ -137,10 +151,6 @@ fn Tree.plane_to_unblock(
   floor = pyramid.floor_of(patch)
   if lack_with_plane > 0 and floor >= draft { return Plane { level: floor } }
   if 2 * lack_with_plane <= lack { plane } else { none }
-}
-
-fn Tree.polish_all(edit self, pyramid: Pyramid, weights: Weights, leaves: [Leaf]) {
-  if @polish(pyramid, weights, leaves) is some(dry) { _ = @polish(pyramid, flooded, dry) }
 }
 
 // Takes the steps that uncover the most water for each bit. Returns the leaves with dry land once
@@ -216,15 +226,9 @@ fn Tree.add_plane(edit self, leaf: Leaf, plane: Plane) -> Leaf? {
 // Sets `quarters` to the patch's quarters, or returns false if they're new and don't fit.
 fn Tree.split(edit self, pyramid: Pyramid, leaf: Leaf, edit quarters: List<Leaf>) -> Bool {
   earlier = @nodes[leaf.node].first_quarter
-  first = if earlier == 0 { @nodes.size } else { Int(earlier) }
-  quarters.clear()
-  for number in 0..4 {
-    patch = leaf.patch.quarter(number) else continue
-    guess = leaf.guess.within(leaf.patch, patch)
-    quarters.push(Leaf { node: u32(first + quarters.size), patch, guess })
-  }
-
+  leaf.list_quarters(if earlier == 0 { @nodes.size } else { Int(earlier) }, edit quarters)
   if earlier != 0 { return true }
+
   is_surveyed = @nodes[leaf.node].is_surveyed
   if not @spend(quarters.sum(quarter => flags_size(quarter.patch, is_surveyed))) { return false }
   @nodes[leaf.node].first_quarter = u32(@nodes.size)
