@@ -5,11 +5,10 @@ import ./file { read_back }
 import ./grid { Grid }
 import ./passage { Channel, Hull, controlling_depth }
 import ./patch { Patch }
-import ./plane { Plane }
 import ./pyramid { Pyramid }
 import ./refine { refine }
 import ./relief { Node, flags_size }
-import ./route { Route, find_route, squares_over }
+import ./route { Route, find_route }
 import ./sketch { Sketch }
 import ./track { Track, find_track }
 import ./turns { add_in_turn, swap_in_turn }
@@ -40,21 +39,20 @@ pub fn compress(survey: Grid, channel: Channel, hulls: [Hull], budget: Size) -> 
   if not sloping.is_blocked { return bytes }
 
   // There isn't room to show the tracks in slopes, so start again with fairways.
-  fairway_bits = bits - flags_size(whole, false)
+  blank = Sketch.new(pyramid, channel)
   if hulls.any(hull => hull.beam > 1) {
-    Laid { fairways, is_blocked } = lay_fairways(pyramid, channel, tracks, fairway_bits)
-    if not is_blocked {
-      detail = refine(pyramid, weights, [], bits - file.fairways_size(whole, fairways))
-      return file.write(whole, detail.nodes, fairways)
+    var sketch = copy blank
+    if sketch.lay_fairways(tracks, budget) {
+      sketch.polish(weights, budget)
+      return sketch.bytes()
     }
 
     // A wide boat may get through on a fairway that isn't finished.
-    unfinished = file.write(whole, [Node { is_surveyed: false }], fairways)
+    unfinished = file.write(whole, [Node { is_surveyed: false }], sketch.fairways)
     if hulls.size == 1 or opens_all(read_back(unfinished, survey), channel, tracks) {
       return unfinished
     }
 
-    blank = Sketch.new(pyramid, channel)
     return if hulls.all(hull => hull.beam == hulls[0].beam) {
       swap_in_turn(blank, weights, hulls, budget)
     } else {
@@ -65,12 +63,12 @@ pub fn compress(survey: Grid, channel: Channel, hulls: [Hull], budget: Size) -> 
   // Boats of one cell can share one fairway. Use it if it lets more of them through, and leave
   // what's over to the boats that are deeper still.
   charted_depth = controlling_depth(read_back(bytes, survey), channel)
-  fairway = deepest_fairway(pyramid, channel, drafts, charted_depth, fairway_bits)
+  fairway = deepest_fairway(pyramid, channel, drafts, charted_depth, blank.bits_for_fairway(budget))
 
   // So far, slopes were only tried for the deepest boat. A shallower one's may keep more.
   depth = fairway.map(found => Int(found.depth)) else charted_depth
   if hulls.size > 1 and drafts.first_where(draft => draft > depth) is some(first_lost) {
-    in_turn = swap_in_turn(Sketch.new(pyramid, channel), weights, hulls, budget)
+    in_turn = swap_in_turn(blank, weights, hulls, budget)
     if controlling_depth(read_back(in_turn, survey), channel) >= first_lost { return in_turn }
   }
 
@@ -96,37 +94,6 @@ fn hardest(hulls: [Hull]) -> List<Hull> {
   }
 
   kept.reversed()
-}
-
-// `is_blocked` says that the bits ran out before every track had been shown.
-data Laid { fairways: List<Fairway>, is_blocked: Bool }
-
-// Gives each track whose boat is still stopped a fairway over what the earlier ones left too
-// shallow. The first that doesn't fit gets what's left.
-fn lay_fairways(pyramid: Pyramid, channel: Channel, tracks: [Track], bits: Int) -> Laid {
-  claim every flats in result.fairways { flats.is_deep(pyramid.survey) }
-
-  whole = Patch.whole(pyramid.survey)
-  var fairways = List<Fairway>(), chart = Grid.new(whole.width, whole.height)
-  for track in tracks {
-    hull = track.hull
-    if controlling_depth(chart, channel, hull.beam) >= hull.draft { continue }
-
-    shallows = track.strip().filter(cell => chart.stored_at(cell.x, cell.y) < hull.draft)
-    squares = squares_over(pyramid, shallows, hull.draft)
-    flag_size = Int(not fairways.is_empty())
-    room = bits - file.fairways_size(whole, fairways) - flag_size
-    fitting = Fairway { depth: hull.draft, squares }.fitting_count(whole, room)
-    if fitting > 0 {
-      fairways.push(Fairway { depth: hull.draft, squares: squares[..fitting] })
-    }
-
-    if fitting < squares.size { return Laid { fairways, is_blocked: true } }
-
-    for square in squares { Plane { level: hull.draft }.paint(edit chart, square) }
-  }
-
-  Laid { fairways, is_blocked: false }
 }
 
 // Whether a chart lets through the boat of each track. The last is the likeliest to be stopped.

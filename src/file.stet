@@ -31,15 +31,11 @@ DecodeError is Shown {
   }
 }
 
-// Returns how many bits a file takes, apart from its patches, its fairways and its padding.
-pub fn frame_size(whole: Patch) -> Int {
+// Returns how many bits a file takes, apart from its patches, its fairways and its padding. That
+// includes the flag before each fairway, or the one that says there are none.
+pub fn frame_size(whole: Patch, fairway_count: Size = 0) -> Int {
   sides = unsigned_size(whole.width - 1, side_order) + unsigned_size(whole.height - 1, side_order)
-  8 + sides + 1 + 8 * checksum_size
-}
-
-// Returns how many bits some fairways add to a file. The frame has room for the first one's flag.
-pub fn fairways_size(whole: Patch, fairways: [Fairway]) -> Int {
-  fairways.sum(flats => flats.bit_count(whole)) + max(fairways.size - 1, 0)
+  8 + sides + max(fairway_count, 1) + 8 * checksum_size
 }
 
 pub fn write(whole: Patch, nodes: [Node], fairways: [Fairway] = []) -> List<u8> {

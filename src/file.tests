@@ -68,10 +68,8 @@ test "fairways read back and take the bits that were counted, wherever the last 
   whole = Patch.whole(Grid.new(4, 1))
   fairways = List.filled_by(each(1..=17), i => Fairway { depth: i16(i + 1), squares: [whole] })
   bytes = write(whole, [Node { is_surveyed: false }], fairways)
-  expect bytes.size
-    == (
-      frame_size(whole) + relief.flags_size(whole, false) + fairways_size(whole, fairways)
-    ).ceil_div(8)
+  contents = relief.flags_size(whole, false) + fairways.sum(flats => flats.bit_count(whole))
+  expect bytes.size == (frame_size(whole, fairways.size) + contents).ceil_div(8)
   expect read(bytes, 4) == Grid.filled_by(4, 1, (_, _) => fairways.size)
 }
 

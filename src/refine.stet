@@ -43,6 +43,7 @@ type Work { agenda: Agenda<Job>, dry: List<Leaf> = [] }
 pub type Tree {
   pub readonly nodes: List<Node>,
   // The deepest plane over each cell, even where a gap in the patch will keep it from being shown.
+  // It has just one cell until the tree first grows, so a blank tree is cheap to make and to copy.
   chart: Grid,
   pub readonly bit_count: Int,
   // No step may take `bit_count` past this.
@@ -54,7 +55,7 @@ pub fn Tree.new(pyramid: Pyramid) -> Tree {
   whole = Patch.whole(pyramid.survey)
   Tree {
     nodes: [Node { is_surveyed: pyramid.floor_of(whole) != unknown }],
-    chart: Grid.new(whole.width, whole.height),
+    chart: Grid.new(1, 1),
     bit_count: flags_size(whole, false),
   }
 }
@@ -76,7 +77,7 @@ pub fn refine(pyramid: Pyramid, weights: Weights, tracks: [Track], bits: Int) ->
 // Refines each patch that hides part of a track's strip, largest first, to no more than `bits` in
 // all. Returns whether the track is open.
 pub fn Tree.show_track(edit self, pyramid: Pyramid, track: Track, bits: Int) -> Bool {
-  @bit_limit = bits
+  @begin_stage(pyramid.survey, bits)
   draft = track.hull.draft
   var quarters = List<Leaf>(), to_check = Deque<(Leaf, List<Cell>)>()
   to_check.push_back((root(pyramid), track.strip()))
@@ -104,8 +105,13 @@ pub fn Tree.show_track(edit self, pyramid: Pyramid, track: Track, bits: Int) -> 
 
 // Grows the tree by cosmetic detail, to no more than `bits` in all. Dry land comes last.
 pub fn Tree.show_detail(edit self, pyramid: Pyramid, weights: Weights, bits: Int) {
-  @bit_limit = bits
+  @begin_stage(pyramid.survey, bits)
   if @polish(pyramid, weights, @leaves(pyramid)) is some(dry) { _ = @polish(pyramid, flooded, dry) }
+}
+
+fn Tree.begin_stage(edit self, survey: Grid, bits: Int) {
+  @bit_limit = bits
+  if @chart.cells.size < survey.cells.size { @chart = Grid.new(survey.width, survey.height) }
 }
 
 // Returns the patches that haven't been split, largest first. That order breaks ties in `polish`.

@@ -1,10 +1,12 @@
-// A file in the making, which grows toward one boat's passage at a time. It only ever gains water.
+// A file in the making, which grows by slopes, by fairways and by cosmetic detail. It only ever
+// gains water. Each budget here is for the whole file, in bytes.
 
 import ./fairway { Fairway }
-import ./file { fairways_size, read_back }
+import ./file { read_back }
 import ./grid { Grid }
 import ./passage { Channel, Hull, controlling_depth }
 import ./patch { Patch, row_of }
+import ./plane { Plane }
 import ./pyramid { Pyramid }
 import ./refine { Tree }
 import ./route { squares_over }
@@ -41,7 +43,45 @@ pub fn Sketch.size(self) -> Int { @bit_count().ceil_div(8) }
 // Returns the deepest draft that the file lets through at this beam.
 pub fn Sketch.depth(self, beam: Int) -> Int { controlling_depth(@chart(), @channel, beam) }
 
+// Gives each track whose boat is still stopped a fairway, and returns whether they all fit. The
+// first that doesn't gets what's left.
+//
+// A square is left out if the strip's cells in it are shown, which can make a smaller fairway than
+// `goal_for` does. Either filter in the other's place would change the bytes of some files.
+pub fn Sketch.lay_fairways(edit self, tracks: [Track], budget: Int) -> Bool {
+  var chart = @chart()
+  for track in tracks {
+    Hull { beam, draft } = track.hull
+    if controlling_depth(chart, @channel, beam) >= draft { continue }
+
+    shallows = track.strip().filter(cell => chart.stored_at(cell.x, cell.y) < draft)
+    flats = Fairway { depth: draft, squares: squares_over(@pyramid, shallows, draft) }
+    if not @lay(flats, budget) { return false }
+
+    // This is quicker than reading the whole file back for each track.
+    for square in flats.squares { Plane { level: draft }.paint(edit chart, square) }
+  }
+
+  true
+}
+
+// Adds as many of a fairway's squares as fit, from the first on. Returns whether that's all.
+fn Sketch.lay(edit self, flats: Fairway, budget: Int) -> Bool {
+  proved require flats.is_deep(@pyramid.survey)
+
+  fitting = flats.fitting_count(@whole(), @bits_for_fairway(budget))
+  if fitting > 0 {
+    @fairways.push(Fairway { depth: flats.depth, squares: flats.squares[..fitting] })
+  }
+
+  fitting == flats.squares.size
+}
+
 // The hull has to be one that can get through on the survey.
+//
+// Unlike in `lay_fairways`, a square is only left out if all of it is shown. A wide boat may get
+// through on part of its fairway by leaving its strip, and this keeps all the water that it could
+// use. So it never needs more of its fairway than it would on a blank sketch.
 pub fn Sketch.goal_for(self, hull: Hull) -> Goal {
   claim result.flats.is_deep(@pyramid.survey)
 
@@ -61,17 +101,10 @@ fn shows(chart: Grid, square: Patch, depth: i16) -> Bool {
 pub fn Sketch.grow(edit self, goal: Goal, way: Way, budget: Int) -> Bool {
   proved require goal.flats.is_deep(@pyramid.survey)
 
-  if way is :slopes {
-    return @tree.show_track(@pyramid, goal.track, @bits_for_tree(budget))
+  match way {
+    :slopes => @tree.show_track(@pyramid, goal.track, @bits_for_tree(budget))
+    :fairway => @lay(goal.flats, budget)
   }
-
-  flats = goal.flats
-  fitting = flats.fitting_count(@whole(), 8 * budget - @bits_before_fairway())
-  if fitting > 0 {
-    @fairways.push(Fairway { depth: flats.depth, squares: flats.squares[..fitting] })
-  }
-
-  fitting == flats.squares.size
 }
 
 // Spends the rest of the budget on cosmetic detail.
@@ -118,13 +151,20 @@ fn Sketch.size_with(self, flats: Fairway) -> Int {
   (@bits_before_fairway() + flats.bit_count(@whole())).ceil_div(8)
 }
 
-// The frame has room for the first fairway's flag.
-fn Sketch.bits_before_fairway(self) -> Int { @bit_count() + Int(not @fairways.is_empty()) }
+// Returns the most bits that one more fairway may take.
+pub fn Sketch.bits_for_fairway(self, budget: Int) -> Int { 8 * budget - @bits_before_fairway() }
 
+// Returns the most bits that the tree may take, including those that it has.
 fn Sketch.bits_for_tree(self, budget: Int) -> Int { @tree.bit_count + 8 * budget - @bit_count() }
 
-fn Sketch.bit_count(self) -> Int {
-  file.frame_size(@whole()) + @tree.bit_count + fairways_size(@whole(), @fairways)
+fn Sketch.bits_before_fairway(self) -> Int {
+  file.frame_size(@whole(), @fairways.size + 1) + @content_bits()
+}
+
+fn Sketch.bit_count(self) -> Int { file.frame_size(@whole(), @fairways.size) + @content_bits() }
+
+fn Sketch.content_bits(self) -> Int {
+  @tree.bit_count + @fairways.sum(flats => flats.bit_count(@whole()))
 }
 
 fn Sketch.chart(self) -> Grid { read_back(@bytes(), @pyramid.survey) }
