@@ -1,4 +1,14 @@
 // Decides what goes in a file. Nothing here is trusted: `encode` checks the file that it makes.
+//
+// A track is found for each boat, unless another is at least as wide and as deep. Then:
+//
+// 1. Slopes. Each patch that hides part of the strip of water along a track gets a plane or is
+//    split into quarters, until every track is open.
+// 2. Detail. Once every track is open, what's left goes to the patches that hide the most water for
+//    each bit. With enough budget, the chart is exact.
+// 3. Fairways. If the slopes don't fit, this starts again with chains of flat patches at a boat's
+//    draft, which often take far fewer bits. If they open every track, step 2 follows.
+// 4. Turns. If a boat is still lost, this starts again, and the boats take turns (turns.stet).
 
 import ./fairway { Fairway }
 import ./file { read_back }
@@ -6,7 +16,6 @@ import ./grid { Grid }
 import ./passage { Channel, Hull, controlling_depth }
 import ./patch { Patch }
 import ./pyramid { Pyramid }
-import ./refine { refine }
 import ./relief { Node, flags_size }
 import ./route { Route, find_route }
 import ./sketch { Sketch }
@@ -22,60 +31,136 @@ pub fn smallest_size(survey: Grid) -> Int {
   (file.frame_size(whole) + flags_size(whole, false)).ceil_div(8)
 }
 
+// What each step works from.
+data Request {
+  blank: Sketch,
+  // These are in rising order.
+  hulls: [Hull],
+  tracks: List<Track>,
+  weights: Weights,
+  budget: Size,
+}
+
 // The hulls are those that can get through on the survey.
 pub fn compress(survey: Grid, channel: Channel, hulls: [Hull], budget: Size) -> List<u8> {
   require budget >= smallest_size(survey)
   proved require hulls.strictly_sorted((a, b) => a < b)
 
-  drafts = hulls.map(hull => hull.draft).sorted()
-  whole = Patch.whole(survey)
   pyramid = Pyramid.new(survey)
-  weights = weights_for(drafts)
-  bits = 8 * budget - file.frame_size(whole)
-
-  tracks = hardest(hulls).map(hull => find_track(pyramid, channel, hull))
-  sloping = refine(pyramid, weights, tracks, bits)
-  bytes = file.write(whole, sloping.nodes)
-  if not sloping.is_blocked { return bytes }
-
-  // There isn't room to show the tracks in slopes, so start again with fairways.
-  blank = Sketch.new(pyramid, channel)
-  if hulls.any(hull => hull.beam > 1) {
-    var sketch = copy blank
-    if sketch.lay_fairways(tracks, budget) {
-      sketch.polish(weights, budget)
-      return sketch.bytes()
-    }
-
-    // A wide boat may get through on a fairway that isn't finished.
-    unfinished = file.write(whole, [Node { is_surveyed: false }], sketch.fairways)
-    if hulls.size == 1 or opens_all(read_back(unfinished, survey), channel, tracks) {
-      return unfinished
-    }
-
-    return if hulls.all(hull => hull.beam == hulls[0].beam) {
-      swap_in_turn(blank, weights, hulls, budget)
-    } else {
-      add_in_turn(blank, weights, hulls, budget)
-    }
+  request = Request {
+    blank: Sketch.new(pyramid, channel),
+    hulls,
+    tracks: hardest(hulls).map(hull => find_track(pyramid, channel, hull)),
+    weights: weights_for(hulls),
+    budget,
   }
 
-  // Boats of one cell can share one fairway. Use it if it lets more of them through, and leave
-  // what's over to the boats that are deeper still.
-  charted_depth = controlling_depth(read_back(bytes, survey), channel)
-  fairway = deepest_fairway(pyramid, channel, drafts, charted_depth, blank.bits_for_fairway(budget))
+  match request.in_slopes() {
+    :open(bytes) => bytes
+    :blocked(bytes) if hulls.all(hull => hull.beam == 1) => request.for_boats_of_one_cell(bytes)
+    :blocked(_) => request.for_wide_boats()
+  }
+}
+
+// A file of slopes, and whether it had room for all of every track.
+type Sloped = open(List<u8>) | blocked(List<u8>)
+
+// Steps 1 and 2.
+fn Request.in_slopes(self) -> Sloped {
+  var sketch = copy @blank
+  for track in @tracks {
+    if not sketch.show_slopes(track, @budget) { return :blocked(sketch.bytes()) }
+  }
+
+  sketch.polish(@weights, @budget)
+  :open(sketch.bytes())
+}
+
+// Steps 3 and 4, if any beam is above 1. Each track gets a fairway.
+fn Request.for_wide_boats(self) -> List<u8> {
+  var sketch = copy @blank
+  if sketch.lay_fairways(@tracks, @budget) {
+    sketch.polish(@weights, @budget)
+    return sketch.bytes()
+  }
+
+  // `sketch.bytes()` would give the same chart, but would also say whether the survey has gaps.
+  // These files have always said that it does, and that bit is part of their bytes.
+  whole = Patch.whole(@blank.pyramid.survey)
+  unfinished = file.write(whole, [Node { is_surveyed: false }], sketch.fairways)
+
+  // A wide boat may get through on a fairway that isn't finished.
+  if @is_for_one_boat() or @keeps_all(unfinished) { unfinished } else { @in_turn() }
+}
+
+// Steps 3 and 4, if every beam is 1. `slopes` is the file that step 1 got as far as.
+//
+// These boats have their own path because a decoder from before beams has to read their files, and
+// it reads just one fairway. One is enough, since a boat of one cell can follow any deeper one.
+// The files are also the ones that were made then, unless taking turns keeps more boats.
+fn Request.for_boats_of_one_cell(self, slopes: List<u8>) -> List<u8> {
+  Sketch { pyramid, channel, .. } = @blank
+  drafts = @hulls.map(hull => hull.draft)
+  sloped_depth = controlling_depth(@chart_in(slopes), channel)
+  fairway =
+    deepest_fairway(pyramid, channel, drafts, sloped_depth, @blank.bits_for_fairway(@budget))
 
   // So far, slopes were only tried for the deepest boat. A shallower one's may keep more.
-  depth = fairway.map(found => Int(found.depth)) else charted_depth
-  if hulls.size > 1 and drafts.first_where(draft => draft > depth) is some(first_lost) {
-    in_turn = swap_in_turn(blank, weights, hulls, budget)
-    if controlling_depth(read_back(in_turn, survey), channel) >= first_lost { return in_turn }
+  depth = fairway.map(flats => Int(flats.depth)) else sloped_depth
+  if not @is_for_one_boat() and drafts.first_where(draft => draft > depth) is some(first_lost) {
+    in_turn = @in_turn()
+    if controlling_depth(@chart_in(in_turn), channel) >= first_lost { return in_turn }
   }
 
-  flats = fairway else return bytes
-  still_blocked = if flats.depth == drafts.last() { tracks[..0] } else { tracks[..] }
-  rest = refine(pyramid, weights, still_blocked, bits - flats.bit_count(whole))
-  file.write(whole, rest.nodes, [flats])
+  if fairway is some(flats) { @with_one_fairway(flats) } else { slopes }
+}
+
+// What's left after the fairway goes to the deepest boat's slopes if it's still lost, and otherwise
+// to detail.
+fn Request.with_one_fairway(self, take flats: Fairway) -> List<u8> {
+  proved require flats.is_deep(@blank.pyramid.survey)
+
+  deepest = @tracks[0]
+  keeps_all = flats.depth == deepest.hull.draft
+  var sketch = copy @blank
+  sketch.add_fairway(flats)
+  if keeps_all {
+    sketch.polish(@weights, @budget)
+  } else {
+    _ = sketch.show_slopes(deepest, @budget)
+  }
+
+  sketch.bytes()
+}
+
+// Step 4.
+fn Request.in_turn(self) -> List<u8> {
+  if @hulls.all(hull => hull.beam == @hulls[0].beam) {
+    swap_in_turn(@blank, @weights, @hulls, @budget)
+  } else {
+    add_in_turn(@blank, @weights, @hulls, @budget)
+  }
+}
+
+// A boat that's alone never takes a turn, so steps 1 and 3 settle its own need.
+fn Request.is_for_one_boat(self) -> Bool { @hulls.size == 1 }
+
+// Whether a file lets through the boat of each track. The last is the likeliest to be stopped.
+fn Request.keeps_all(self, bytes: [u8]) -> Bool {
+  chart = @chart_in(bytes)
+  for track in reverse @tracks {
+    if controlling_depth(chart, @blank.channel, track.hull.beam) < track.hull.draft { return false }
+  }
+
+  true
+}
+
+fn Request.chart_in(self, bytes: [u8]) -> Grid { read_back(bytes, @blank.pyramid.survey) }
+
+fn weights_for(hulls: [Hull]) -> Weights {
+  drafts = hulls.map(hull => hull.draft).sorted()
+  if drafts.is_empty() { return Weights {} }
+  Weights { shallowest_draft: drafts[0], deepest_draft: drafts[drafts.size - 1] }
 }
 
 // Returns the hulls that no other is both as wide and as deep as, with the deepest first. Their
@@ -94,15 +179,6 @@ fn hardest(hulls: [Hull]) -> List<Hull> {
   }
 
   kept.reversed()
-}
-
-// Whether a chart lets through the boat of each track. The last is the likeliest to be stopped.
-fn opens_all(chart: Grid, channel: Channel, tracks: [Track]) -> Bool {
-  for track in reverse tracks {
-    if controlling_depth(chart, channel, track.hull.beam) < track.hull.draft { return false }
-  }
-
-  true
 }
 
 // Returns a fairway that fits, for the deepest of the drafts beyond `charted_depth` that it can. A
@@ -151,9 +227,4 @@ fn fairway_within(pyramid: Pyramid, channel: Channel, draft: i16, bits: Int) -> 
 
 fn route_for(pyramid: Pyramid, channel: Channel, draft: i16) -> Route {
   find_route(pyramid, channel, draft) else panic("a draft that can get through has no route")
-}
-
-fn weights_for(drafts: [i16]) -> Weights {
-  if drafts.is_empty() { return Weights {} }
-  Weights { shallowest_draft: drafts[0], deepest_draft: drafts[drafts.size - 1] }
 }

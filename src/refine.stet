@@ -1,6 +1,6 @@
 // Grows the tree of patches, one step at a time, until its bits run out. A step either gives a
-// patch a plane or splits it. The patches that block a boat's track come first, and cosmetic
-// ones wait until none does. Dry land comes last.
+// patch a plane or splits it. It stops at the first step that doesn't fit, so more bits only ever
+// add to the same tree.
 
 import ./agenda { Agenda }
 import ./fit { fit }
@@ -58,20 +58,6 @@ pub fn Tree.new(pyramid: Pyramid) -> Tree {
     chart: Grid.new(1, 1),
     bit_count: flags_size(whole, false),
   }
-}
-
-// `is_blocked` says that the bits ran out before all of the tracks were shown.
-pub data Refined { nodes: List<Node>, is_blocked: Bool }
-
-// Returns a tree that takes no more than `bits`. It stops at the first step that doesn't fit, so a
-// larger budget only ever adds to the same tree.
-pub fn refine(pyramid: Pyramid, weights: Weights, tracks: [Track], bits: Int) -> Refined {
-  require bits >= flags_size(Patch.whole(pyramid.survey), false)
-
-  var tree = Tree.new(pyramid)
-  is_open = tracks.all(track => tree.show_track(pyramid, track, bits))
-  if is_open { tree.show_detail(pyramid, weights, bits) }
-  Refined { nodes: take tree.nodes, is_blocked: not is_open }
 }
 
 // Refines each patch that hides part of a track's strip, largest first, to no more than `bits` in

@@ -6,6 +6,14 @@ import ./track { find_track }
 
 type Bits = Int where 3 <= it <= 2000
 
+// Returns a tree that opens the tracks and then adds detail, and whether it opened them all.
+fn grown(pyramid: Pyramid, weights: Weights, tracks: [Track], bits: Int) -> (List<Node>, Bool) {
+  var tree = Tree.new(pyramid)
+  is_open = tracks.all(track => tree.show_track(pyramid, track, bits))
+  if is_open { tree.show_detail(pyramid, weights, bits) }
+  (tree.nodes, is_open)
+}
+
 // Returns the tree for the deepest boat that can get through, its track, and the chart it shows.
 fn refined(sample: Sample, bits: Int) -> (List<Node>, Track?, Grid) {
   survey = sample.survey()
@@ -19,7 +27,7 @@ fn refined(sample: Sample, bits: Int) -> (List<Node>, Track?, Grid) {
     []
   }
 
-  nodes = refine(pyramid, weights, tracks, bits).nodes
+  (nodes, _) = grown(pyramid, weights, tracks, bits)
   bytes = file.write(Patch.whole(survey), nodes)
   (nodes, tracks.first(), file.read(bytes, survey.cells.size) catch e { panic("{e}") })
 }
@@ -69,13 +77,14 @@ test "a tree that isn't blocked opens every track, and takes no more than its bi
   hulls = [1, beams.0, beams.1]
     .map(beam => Hull { beam, draft: i16(controlling_depth(survey, channel, beam)) })
     .filter(hull => hull.draft > 0)
-  tree = refine(pyramid, Weights {}, hulls.map(hull => find_track(pyramid, channel, hull)), bits)
-  bytes = file.write(Patch.whole(survey), tree.nodes)
+  (nodes, is_open) =
+    grown(pyramid, Weights {}, hulls.map(hull => find_track(pyramid, channel, hull)), bits)
+  bytes = file.write(Patch.whole(survey), nodes)
   chart = file.read(bytes, survey.cells.size)
 
   expect bytes.size <= (file.frame_size(Patch.whole(survey)) + bits).ceil_div(8)
   expect chart.errs_shallow_of(survey)
-  expect tree.is_blocked or hulls.all(hull => can_pass(chart, channel, hull.draft, hull.beam))
+  expect not is_open or hulls.all(hull => can_pass(chart, channel, hull.draft, hull.beam))
 }
 
 test "a tree that's grown in stages only gains water, and counts its bits rightly" (

@@ -15,7 +15,7 @@ import ./worth { Weights }
 
 pub type Sketch {
   pub readonly pyramid: read Pyramid,
-  channel: Channel,
+  pub readonly channel: Channel,
   tree: Tree,
   pub readonly fairways: List<Fairway> = [],
 }
@@ -42,6 +42,11 @@ pub fn Sketch.size(self) -> Int { @bit_count().ceil_div(8) }
 
 // Returns the deepest draft that the file lets through at this beam.
 pub fn Sketch.depth(self, beam: Int) -> Int { controlling_depth(@chart(), @channel, beam) }
+
+// Shows as much of a track in slopes as fits, and returns whether that's all of it.
+pub fn Sketch.show_slopes(edit self, track: Track, budget: Int) -> Bool {
+  @tree.show_track(@pyramid, track, @bits_for_tree(budget))
+}
 
 // Gives each track whose boat is still stopped a fairway, and returns whether they all fit. The
 // first that doesn't gets what's left.
@@ -71,10 +76,17 @@ fn Sketch.lay(edit self, flats: Fairway, budget: Int) -> Bool {
 
   fitting = flats.fitting_count(@whole(), @bits_for_fairway(budget))
   if fitting > 0 {
-    @fairways.push(Fairway { depth: flats.depth, squares: flats.squares[..fitting] })
+    @add_fairway(Fairway { depth: flats.depth, squares: flats.squares[..fitting] })
   }
 
   fitting == flats.squares.size
+}
+
+// The caller has to know that it fits.
+pub fn Sketch.add_fairway(edit self, take flats: Fairway) {
+  proved require flats.is_deep(@pyramid.survey)
+
+  @fairways.push(flats)
 }
 
 // The hull has to be one that can get through on the survey.
@@ -102,7 +114,7 @@ pub fn Sketch.grow(edit self, goal: Goal, way: Way, budget: Int) -> Bool {
   proved require goal.flats.is_deep(@pyramid.survey)
 
   match way {
-    :slopes => @tree.show_track(@pyramid, goal.track, @bits_for_tree(budget))
+    :slopes => @show_slopes(goal.track, budget)
     :fairway => @lay(goal.flats, budget)
   }
 }
