@@ -10,6 +10,7 @@
 //    draft, which often take far fewer bits. If they open every track, step 2 follows.
 // 4. Turns. If a boat is still lost, this starts again, and the boats take turns (turns.stet).
 
+import ./bisect { last_found }
 import ./fairway { Fairway }
 import ./file { read_back }
 import ./grid { Grid }
@@ -181,12 +182,11 @@ fn hardest(hulls: [Hull]) -> List<Hull> {
   kept.reversed()
 }
 
-// Returns a fairway that fits, for the deepest of the drafts beyond `charted_depth` that it can. A
-// shallower draft has more water to choose from and so is nearly always cheaper, which lets this
-// bisect.
+// Returns a fairway that fits, for the deepest of the drafts beyond `charted_depth` that it can.
 //
-// The drafts within `charted_depth` stay in the search, and count as fitting. So every budget tries
-// the same drafts until one fits that didn't before, and a larger one can't settle for less.
+// The drafts within `charted_depth` stay in the search, and fit since they need no squares. So
+// every budget tries the same drafts until one fits that didn't before, and a larger one can't
+// settle for less.
 fn deepest_fairway(
   pyramid: Pyramid,
   channel: Channel,
@@ -199,23 +199,15 @@ fn deepest_fairway(
     every square in flats.squares { square.is_deep(pyramid.survey, flats.depth) }
   }
 
-  var best: Fairway? = none
-  var low = 0, high = drafts.size, tried = drafts.size - 1
-  while low < high {
-    draft = drafts[tried]
+  deepest = try last_found(drafts, draft => {
     if draft <= charted_depth {
-      low = tried + 1
-    } else if fairway_within(pyramid, channel, draft, bits) is some(flats) {
-      best = flats
-      low = tried + 1
+      Fairway { depth: draft, squares: [] }
     } else {
-      high = tried
+      fairway_within(pyramid, channel, draft, bits)
     }
+  })
 
-    tried = (low + high) / 2
-  }
-
-  best
+  if deepest.depth > charted_depth { deepest } else { none }
 }
 
 // Returns none if the draft's fairway takes more than `bits`.

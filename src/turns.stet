@@ -4,6 +4,7 @@
 // The turns that are taken don't depend on the budget, which only says where they stop. So a larger
 // one never loses a boat.
 
+import ./bisect { last_found }
 import ./passage { Hull }
 import ./sketch { Goal, Sketch }
 import ./worth { Weights }
@@ -86,20 +87,14 @@ fn deeper_goal(sketch: Sketch, waiting: [Hull], allowance: Int) -> Goal? {
 
   if allowance < sketch.size() { return none }
 
-  // Most often there's room for none of them or for all, so this tries the ends before it bisects.
-  var best: Goal? = none
-  var low = 1, high = waiting.size, tried = 1
-  while low < high {
-    goal = sketch.goal_for(waiting[tried])
-    if sketch.has_room(goal, allowance) {
-      best = goal
-      low = tried + 1
-    } else {
-      high = tried
-    }
+  // Most often there's no room even for the next, which one search shows.
+  next = try goal_within(sketch, try waiting.get(1), allowance)
+  last_found(waiting[2..], hull => goal_within(sketch, hull, allowance)) else next
+}
 
-    tried = if tried == 1 { high - 1 } else { (low + high) / 2 }
-  }
+fn goal_within(sketch: Sketch, hull: Hull, allowance: Int) -> Goal? {
+  claim if result is some(goal) { goal.flats.is_deep(sketch.pyramid.survey) }
 
-  best
+  goal = sketch.goal_for(hull)
+  if sketch.has_room(goal, allowance) { goal } else { none }
 }
