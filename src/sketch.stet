@@ -133,22 +133,32 @@ pub fn Sketch.has_room(self, goal: Goal, budget: Int) -> Bool {
   grown.grow(goal, :slopes, budget)
 }
 
-// Returns the turn with the smallest size that lets a boat through, or one of `too_large` if none
-// is smaller. From a blank sketch, that's no more than the boat needs when it's listed alone.
-pub fn Sketch.cheapest_turn(self, goal: Goal, too_large: Int = Int.max_value()) -> Turn {
+// Returns the turn with the smallest size that lets a boat through. From a blank sketch, that's no
+// more than the boat's own need.
+pub fn Sketch.cheapest_turn(self, goal: Goal) -> Turn {
+  proved require goal.flats.is_deep(@pyramid.survey)
+
+  @turn_within(goal, Int.max_value()) else panic("a whole fairway lets its boat through")
+}
+
+// Returns the cheapest turn, or none if it doesn't fit. That spares a search of the larger sizes.
+pub fn Sketch.turn_within(self, goal: Goal, budget: Int) -> Turn? {
   proved require goal.flats.is_deep(@pyramid.survey)
 
   hull = goal.track.hull
-  var best = Turn { way: :fairway, size: min(@size_with(goal.flats), too_large) }
+  whole_fairway = Turn { way: :fairway, size: @size_with(goal.flats) }
+  var best: Turn? = if whole_fairway.size <= budget { whole_fairway } else { none }
+  var too_large = best?.size else (budget + 1)
   for way in Way.all {
     // A boat may get through before all of its track is shown, but seldom long before. So this
     // looks just below the best size first, and then further, until it's bisecting.
     var too_small = @size() - 1, step = 1
-    while too_small + 1 < best.size {
-      tried = max(best.size - step, (too_small + best.size) / 2)
+    while too_small + 1 < too_large {
+      tried = max(too_large - step, (too_small + too_large) / 2)
       var grown = copy self
       if grown.grow(goal, way, tried) or grown.depth(hull.beam) >= hull.draft {
-        best = Turn { way, size: grown.size() }
+        too_large = grown.size()
+        best = Turn { way, size: too_large }
         step *= 4
       } else {
         too_small = tried

@@ -16,7 +16,8 @@ test "a turn is the smallest growth, in either way, that lets its boat through" 
     if sketch.depth(beam) >= draft { continue }
     goal = sketch.goal_for(Hull { beam, draft: i16(draft) })
     turn = sketch.cheapest_turn(goal)
-    expect sketch.cheapest_turn(goal, turn.size + 1) == turn
+    expect sketch.turn_within(goal, turn.size) == turn
+    expect sketch.turn_within(goal, turn.size - 1) is none
 
     if turn.size > sketch.size() {
       expect not sketch.has_room(goal, turn.size - 1)

@@ -16,8 +16,7 @@ pub fn swap_in_turn(blank: Sketch, weights: Weights, hulls: [Hull], budget: Int)
   while kept < hulls.size {
     goal = deeper_goal(blank, hulls[kept..], least_needed(blank, kept + 1, measured))
       else blank.goal_for(hulls[kept])
-    turn = blank.cheapest_turn(goal, too_large: budget + 1)
-    if turn.size > budget {
+    turn = blank.turn_within(goal, budget) else {
       // What's left goes on the way that isn't in use. More slopes on top of slopes could let
       // through a boat that's deeper than the goal's, which a larger budget would then lose. And
       // a decoder from before beams reads just one fairway.
